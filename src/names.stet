@@ -1,0 +1,96 @@
+// What a file's name says about it: which log it belongs to, and how often it has been rotated.
+
+// A file's place in its visit. The live file's age is 0, and each rotation adds 1.
+pub data Slot { log: Text, age: Int }
+
+// The parts of a path. For var/power.log.2 they're "var/", "power.log" and 2.
+data Name { folder: Text, stem: Text, number: Int? }
+
+// A longer number is a date or a serial number, and not a count of rotations.
+const max_digits = 3
+
+// The number may come before one of these, as in power.2.log.
+const extensions: List<Text> = ["log", "txt", "csv"]
+
+// Splits "power.log.2" into "power.log" and 2.
+fn cut_number(name: Str) -> (Str, Int)? {
+  (stem, some(digits)) = name.cut_last('.') else return none
+
+  // The stem names a folder in the history, which "", "." and ".." can't.
+  if digits.size > max_digits or stem.bytes.all(byte => byte == '.') { return none }
+  (stem, try digits.parse_digits(10))
+}
+
+fn Name.of(path: Str) -> Name {
+  start = if path.bytes.find_last('/') is some(slash) { slash + 1 } else { 0 }
+  folder = path[..start]
+  file = path[start..]
+  if cut_number(file) is some((stem, number)) { return Name { folder, stem, number } }
+
+  if file.cut_last('.') is (rest, some(extension))
+      and extensions.has(extension.lower_ascii())
+      and cut_number(rest) is some((stem, number)) {
+    return Name { folder, stem: "{stem}.{extension}", number }
+  }
+
+  Name { folder, stem: file, number: none }
+}
+
+// What the visits show about the files that have one stem.
+type Usage {
+  has_live_name: Bool = false,
+  has_number: Bool = false,
+  has_zero: Bool = false,
+  is_in_several_folders: Bool = false,
+}
+
+// How one unit names its logs. One name doesn't tell: `messages` only turns out to be a log when a
+// visit has messages.1, and that is two rotations old if the unit also makes a messages.0.
+pub type Naming { usages: Map<Text, Usage> = Map() }
+
+pub fn Naming.new() -> Naming { Naming {} }
+
+// Takes in the paths of one visit's files.
+pub fn Naming.learn(edit self, paths: [Text]) {
+  var folders = Map<Text, Text>()
+  for path in paths {
+    name = Name.of(path)
+    edit usage = @usages.get_or_insert(name.stem, Usage {})
+    if name.number is none { usage.has_live_name = true } else { usage.has_number = true }
+    if name.number == 0 { usage.has_zero = true }
+    if folders.get_or_insert(name.stem, name.folder) != name.folder {
+      usage.is_in_several_folders = true
+    }
+  }
+}
+
+// Returns none for a file that isn't a log.
+pub fn Naming.slot(self, path: Str) -> Slot? {
+  name = Name.of(path)
+  usage = try @usages.get(name.stem)
+  if not usage.has_number and not name.stem.lower_ascii().ends_with(".log") { return none }
+
+  // One technician copies the log folder and another what's in it. So the folder is left out of a
+  // log's name, unless it's needed to tell two logs apart.
+  log = if usage.is_in_several_folders { name.folder + name.stem } else { name.stem }
+  number = name.number else return Slot { log, age: 0 }
+  Slot { log, age: if usage.has_zero and usage.has_live_name { number + 1 } else { number } }
+}
+
+// Sorts names as people do, with visit-2 before visit-10.
+pub fn sort_key(name: Str) -> List<u8> {
+  var key = List<u8>()
+  for run in name.bytes.chunks_by(byte => byte.is_digit()) {
+    if run[0].is_digit() {
+      digits = run[run.skip(0, "0")..]
+      key.push('0')
+      key.put_be64(u64(digits.size))
+      key.extend(digits)
+    } else {
+      key.extend(run)
+    }
+  }
+
+  // The name itself settles a tie, such as that of 01 and 1.
+  concat([key, [0], name])
+}

@@ -1,0 +1,40 @@
+// Returns the slot of each file in the last visit, as "log age".
+fn slots(visits: [List<Text>]) -> List<Text> {
+  var naming = Naming.new()
+  for paths in visits { naming.learn(paths) }
+  visits[visits.size - 1].map(path => {
+    if naming.slot(path) is some(slot) { "{slot.log} {slot.age}" } else { "not a log" }
+  })
+}
+
+test "the number may come last, or before the extension" {
+  expect slots([["a.log", "a.log.1", "a.log.012"]]) == ["a.log 0", "a.log 1", "a.log 12"]
+  expect slots([["A.TXT", "A.1.TXT", "b.2.csv"]]) == ["A.TXT 0", "A.TXT 1", "b.csv 2"]
+}
+
+test "a file is a log if it ends in .log, or any visit has a numbered copy" {
+  expect slots([["messages", "POWER.LOG"]]) == ["not a log", "POWER.LOG 0"]
+  expect slots([["messages.1"], ["messages"]]) == ["messages 0"]
+}
+
+test "dates, versions and dots aren't rotations" {
+  path = each("a.log.20270105", "firmware-1.2.bin", ".1", "..1", "...1", "a.", "a.-1", "a.1/b")
+  expect slots([[path]]) == ["not a log"]
+}
+
+test "the count may start from 0" {
+  expect slots([["m", "m.0"], ["m", "m.1"]]) == ["m 0", "m 2"]
+  expect slots([["m.0", "m.1"]]) == ["m 0", "m 1"]
+}
+
+test "folders only count where one visit has the name twice" {
+  expect slots([["a.log"], ["var/a.log", "var/a.log.1"]]) == ["a.log 0", "a.log 1"]
+  expect slots([["x/a.log", "y/a.log.1"], ["x/a.log"]]) == ["x/a.log 0"]
+}
+
+test "names sort by the value of their numbers" {
+  names: List<Text> = ["2027-1-9", "2027-01-10", "v", "v01", "v1", "v2", "v10", "v~2", "v~10"]
+  expect names.reversed().sorted_by(name => sort_key(name)) == names
+}
+
+test "no two names tie" (a: Text, b: Text) { expect (sort_key(a) == sort_key(b)) == (a == b) }
