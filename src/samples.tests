@@ -1,0 +1,23 @@
+// Made-up logs for the other tests.
+import ./copies { LogCopy }
+
+// Returns lines such as "a 0" and "a 1", which no other name gives.
+pub fn lines(name: Str, count: Int) -> Text {
+  var text = ""
+  for number in 0..count { text.add("{name} {number}\n") }
+  text
+}
+
+// Each visit lists its files, oldest first and the live one last. "-" stands for a missing file.
+pub fn copies_of(visits: [List<Text>]) -> List<LogCopy> {
+  var all = List<LogCopy>()
+  for visit, files in visits {
+    for at, text in files {
+      if text != "-" {
+        all.push(LogCopy { visit, age: files.size - 1 - at, text: text.bytes })
+      }
+    }
+  }
+
+  all
+}
