@@ -1,0 +1,162 @@
+// Puts a log's generations in order, and finds the gaps between them.
+import graph
+import ./copies { LogCopy, is_in_order }
+import ./generations
+
+// Why one piece can't be shown to run straight into the next.
+pub table Gap  | reason: Str {
+  unjoined     | "no visit has both pieces, so lines may be missing or doubled, and the order is a guess"
+  file_missing | "a visit's numbers skip here, and no visit has the files between"
+  end_missing  | "the piece before was copied in use, and nobody collected its end"
+  disagreement | "two visits have different contents for one file, so both are kept"
+  disputed     | "the visits contradict each other about where the next piece belongs"
+}
+
+// One generation. `members` are its copies, and `longest` is one of them.
+pub data Piece { longest: LogCopy, members: List<LogCopy>, gap_before: Gap? }
+
+// Some visit has the generation `to` as the next file, `distance` numbers away.
+data Link { to: Size, distance: Int }
+
+type Generation { longest: Size, members: List<LogCopy>, older: List<Link>, newer: List<Link> }
+
+// Lists the generations as the visits first saw them.
+fn linked_generations(copies: [LogCopy]) -> List<Generation> {
+  var all = List<Generation>(), numbers = Map<Int, Size>(), previous: Size = 0
+  for at, longest in generations.group(copies) {
+    number = numbers.get_or_insert(longest, all.size)
+    if number == all.size {
+      all.push(Generation { longest, members: [], older: [], newer: [] })
+    }
+
+    all[number].members.push(copies[at])
+
+    if at > 0 and copies[at - 1].visit == copies[at].visit {
+      distance = copies[at - 1].age - copies[at].age
+      all[previous].newer.push_unique(Link { to: number, distance })
+      all[number].older.push_unique(Link { to: previous, distance })
+    }
+
+    previous = number
+  }
+
+  all
+}
+
+// Returns the sets of generations that links hold together, as the visits first saw them.
+fn stretches(all: [Generation]) -> List<List<Int>> {
+  var sets = graph.UnionFind.new()
+  for number, generation in all {
+    for link in generation.newer { _ = sets.union(number, link.to) }
+  }
+
+  labels = sets.labels(all.size)
+  List.filled_by(all.size, number => number).group_by(number => labels[number]).values()
+}
+
+// Chooses what follows `last` where the links leave a choice: a file that was seen right after it,
+// and of those a dead end, so that the history ends with its newest part. Of two that come before
+// the same file, the one that's further from it goes first.
+fn preference(all: [Generation], last: Int?, number: Int) -> (Int, Int, Int) {
+  follows = last is some(to) and all[number].older.has(Link { to, distance: 1 })
+  rank = if not follows { 2 } else if all[number].newer.is_empty() { 0 } else { 1 }
+  distance_to_next = all[number].newer.map(link => link.distance).min() else 1
+  (rank, -distance_to_next, number)
+}
+
+// Orders a stretch so that every link points forward, as far as the links allow it.
+fn put_in_order(all: [Generation], stretch: [Int]) -> List<Int> {
+  var placed = Set<Int>(), last: Int? = none
+  var ready = stretch.filter(number => all[number].older.is_empty())
+  while placed.size < stretch.size {
+    // If nothing is ready, the links form a circle, which is cut at its earliest generation.
+    next = ready.min_by(number => preference(all, last, number))
+      else stretch.first_where(number => not placed.has(number))
+      else panic("fewer are placed than there are")
+    placed.add(next)
+    last = next
+
+    ready.retain(number => number != next)
+    for link in all[next].newer {
+      if not placed.has(link.to) and all[link.to].older.all(older => placed.has(older.to)) {
+        ready.push_unique(link.to)
+      }
+    }
+  }
+
+  placed.keys()
+}
+
+// Nothing is missing between two generations if one visit has them under consecutive numbers, and
+// no copy of the older is longer than one that was made after the unit had finished with it.
+spec fn runs_into(older: [LogCopy], newer: [LogCopy]) -> Bool {
+  (any a in older {
+    any b in newer { a.visit == b.visit and a.age == b.age + 1 }
+  })
+    and any a in older {
+      a.age > 0 and every b in older { b.text.size <= a.text.size }
+    }
+}
+
+fn were_seen_apart(older: [LogCopy], newer: [LogCopy], by: fn(Int) -> Bool) -> Bool {
+  older.any(a => newer.any(b => a.visit == b.visit and by(a.age - b.age)))
+}
+
+fn is_whole(members: [LogCopy]) -> Bool {
+  members.any(a => a.age > 0 and members.all(b => b.text.size <= a.text.size))
+}
+
+fn share_a_neighbor(first: [Link], second: [Link]) -> Bool {
+  first.any(link => link.distance == 1 and second.has(link))
+}
+
+fn gap_between(first: Generation, second: Generation) -> Gap? {
+  claim (result is none) == runs_into(first.members, second.members)
+
+  if were_seen_apart(first.members, second.members, distance => distance == 1) {
+    if is_whole(first.members) { none } else { :end_missing }
+  } else if were_seen_apart(first.members, second.members, distance => distance > 1) {
+    :file_missing
+  } else if share_a_neighbor(first.older, second.older)
+      or share_a_neighbor(first.newer, second.newer) {
+    :disagreement
+  } else {
+    :unjoined
+  }
+}
+
+// Returns the log's history, oldest piece first.
+pub fn arrange(copies: [LogCopy]) -> List<Piece> {
+  require is_in_order(copies)
+  claim every i in 1..result.size {
+    result[i].gap_before is not none or runs_into(result[i - 1].members, result[i].members)
+  }
+
+  all = linked_generations(copies)
+  order = stretches(all).flat_map(stretch => put_in_order(all, stretch))
+  var pieces = List<Piece>(), placed = Set<Int>()
+  for at, number in order {
+    invariant pieces.size == at
+    invariant if at > 0 {
+      all.get(order[at - 1]) is some(last) and pieces[at - 1].members == last.members
+    }
+
+    invariant every i in 1..at {
+      pieces[i].gap_before is not none or runs_into(pieces[i - 1].members, pieces[i].members)
+    }
+
+    Generation { longest, members, newer, .. } = all[number]
+    gap_before: Gap? = if at == 0 {
+      none
+    } else if newer.any(link => placed.has(link.to)) {
+      :disputed
+    } else {
+      gap_between(all[order[at - 1]], all[number])
+    }
+
+    pieces.push(Piece { longest: copies[longest], members, gap_before })
+    placed.add(number)
+  }
+
+  pieces
+}

@@ -1,0 +1,59 @@
+import ./samples { copies_of, lines }
+
+// Returns the pieces' texts, with the name of each gap between them.
+fn history(visits: [List<Text>]) -> List<Text> {
+  all = copies_of(visits)
+  var parts = List<Text>()
+  for piece in arrange(all) {
+    if piece.gap_before is some(gap) { parts.push(gap.name) }
+    parts.push(piece.longest.text.utf8_lossy())
+  }
+
+  parts
+}
+
+const a = lines("a", 9)
+const b = lines("b", 9)
+const c = lines("c", 9)
+const d = lines("d", 9)
+
+test "overlaps order the generations, whatever the visits are called" {
+  visits: List<List<Text>> = [[a, lines("b", 5)], [b, lines("c", 5)], [c, d]]
+  expect history(visits) == [a, b, c, d]
+  expect history(visits.reversed()) == [a, b, c, d]
+}
+
+test "stretches that don't overlap go by the visits' names, and each stays in one part" {
+  expect history([[a, b], [c, d]]) == [a, b, "unjoined", c, d]
+  expect history([[a, b], [d], [b, c]]) == [a, b, c, "unjoined", d]
+}
+
+test "too little overlap leaves both pieces, with a gap" {
+  expect history([[a, "b 0\n"], [b, c]]) == [a, "b 0\n", "unjoined", b, c]
+}
+
+test "a skipped number is a gap until some visit has that file" {
+  expect history([[a, "-", c]]) == [a, "file_missing", c]
+  expect history([[a, "-", c], [a, b, c, d]]) == [a, b, c, d]
+}
+
+test "a skipped number may be a file that's missing, or one that never was" {
+  expect history([[b, c, d], [a, "-", c]]) == [a, "unjoined", b, c, d]
+  expect history([[a, b], [a, "-", b, c]]) == [a, b, c]
+}
+
+test "a file that's longer in use than once rotated may have lost its end" {
+  expect history([[a], [lines("a", 5), b]]) == [a, "end_missing", b]
+}
+
+test "a live file that lost its last line in a power cut is kept both ways" {
+  lost = lines("b", 5) + "lost\n"
+  expect history([[a, lost], [a, b, c]]) == [a, lost, "disagreement", b, c]
+  expect history([[a, b, c], [a, lost]]) == [a, lost, "disagreement", b, c]
+}
+
+test "visits that contradict each other about the order" {
+  expect history([[a, b], [b, a]]) == [a, "disputed", b]
+}
+
+test "no copies make no pieces" { expect history([]) == [] }
