@@ -1,0 +1,117 @@
+// A made-up unit that remembers all it ever wrote, so the timeline can be compared with the truth.
+import ./copies { LogCopy }
+import ./timeline
+
+type Step = reading | complaints | rotation | visit | visit_that_misses_a_file
+
+const files_on_unit = 3
+
+// `generations` ends with the live file. For each visit, `live_at` has the one that was live.
+type Unit {
+  opening_readings: Int,
+  generations: List<Text> = [],
+  readings: Int = 0,
+  collected: List<(Int, Int, Text)> = [],
+  live_at: List<Int> = [],
+}
+
+fn Unit.write(edit self, text: Str) { @generations[@generations.size - 1].add(text) }
+
+fn Unit.take_step(edit self, step: Step) {
+  match step {
+    :reading => {
+      @readings += 1
+      @write("reading {@readings}\n")
+    }
+    :complaints => @write("battery low\n".repeat(40))
+    :rotation => {
+      @generations.push("1970-01-01 log opened\nfirmware 2.1\n")
+      for _ in 0..@opening_readings { @take_step(:reading) }
+    }
+    :visit | :visit_that_misses_a_file => {
+      live = @generations.size - 1
+      for age in reverse 0..min(files_on_unit, @generations.size) {
+        if step is :visit or age != 1 {
+          @collected.push((@live_at.size, age, @generations[live - age]))
+        }
+      }
+
+      @live_at.push(live)
+    }
+  }
+}
+
+fn unit_after(steps: [Step], opening_readings: Int) -> Unit {
+  var unit = Unit { opening_readings }
+  unit.take_step(:rotation)
+  for step in steps { unit.take_step(step) }
+  unit
+}
+
+fn Unit.copies(self) -> List<LogCopy> {
+  var all = List<LogCopy>()
+  for (visit, age, text) in @collected { all.push(LogCopy { visit, age, text: text.bytes }) }
+  all
+}
+
+fn Unit.generation_of(self, found: LogCopy) -> Int { @live_at[found.visit] - found.age }
+
+test "no join is wrong, no copy is dropped and no loss is unmarked" (steps: List<Step>) {
+  unit = unit_after(steps, 0)
+  pieces = timeline.arrange(unit.copies())
+  expect pieces.sum(piece => piece.members.size) == unit.collected.size
+
+  for at, piece in pieces {
+    generation = unit.generation_of(piece.longest)
+    for member in piece.members {
+      expect unit.generation_of(member) == generation
+      expect piece.longest.text.starts_with(member.text)
+    }
+
+    if at > 0 and piece.gap_before is none {
+      expect unit.generation_of(pieces[at - 1].longest) == generation - 1
+      expect pieces[at - 1].longest.text == unit.generations[generation - 1].bytes
+    }
+  }
+}
+
+test "with enough overlap, the history is all that was collected, once and in order" (
+  steps: List<Step>,
+) {
+  unit = unit_after(
+    steps.map(step => if step is :visit_that_misses_a_file { Step.visit } else { step }),
+    4,
+  )
+  var expected = Map<Int, Text>()
+  for (visit, age, text) in unit.collected { expected[unit.live_at[visit] - age] = text }
+
+  pieces = timeline.arrange(unit.copies())
+  expect pieces.map(piece => piece.longest.text.utf8_lossy()) == expected.values()
+
+  // A generation runs on from the one before if a visit came while the unit had both.
+  for at, generation in expected.keys() {
+    had_both = unit.live_at.any(live => 0 <= live - generation < files_on_unit - 1)
+    expect (pieces[at].gap_before is none) == (at == 0 or had_both)
+  }
+}
+
+type Wording = nothing | short | long | other
+
+test "copies that no unit would write are all placed too" (visits: List<List<Wording?>>) {
+  var all = List<LogCopy>()
+  for visit, files in visits {
+    for at, wording in files {
+      text: Str = match wording else continue {
+        :nothing => ""
+        :short => "1\n2\n3\n4\n"
+        :long => "1\n2\n3\n4\n5\n6\n7\n8\n"
+        :other => "a\nb\nc\nd\n"
+      }
+
+      all.push(LogCopy { visit, age: files.size - 1 - at, text: text.bytes })
+    }
+  }
+
+  members = timeline.arrange(all).flat_map(piece => piece.members)
+  expect members.sorted_by(member => (member.visit, -member.age)) == all
+}
