@@ -1,5 +1,6 @@
 // Made-up logs for the other tests.
 import ./copies { LogCopy }
+import ./history { Contents }
 
 // Returns lines such as "a 0" and "a 1", which no other name gives.
 pub fn lines(name: Str, count: Int) -> Text {
@@ -20,4 +21,11 @@ pub fn copies_of(visits: [List<Text>]) -> List<LogCopy> {
   }
 
   all
+}
+
+// Returns a folder with these files, each a path and its text.
+pub fn folder_with(files: [(Str, Str)]) -> Contents {
+  var contents = Contents {}
+  for (path, text) in files { contents.files[path] = copy text.bytes }
+  contents
 }

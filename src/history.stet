@@ -1,0 +1,54 @@
+// All that has been collected from one unit: each visit, with the bytes of each of its files.
+import ./names { Naming }
+import ./pool { Pool, Span }
+
+// What's in a visit folder, by the paths below it.
+pub data Contents { folders: Set<Text> = Set(), files: Map<Text, List<u8>> = Map() }
+
+// `name` is the folder's name, with a number added if an earlier visit had taken that.
+pub data Visit { name: Text, folder_name: Text, folders: Set<Text>, files: Map<Text, Span> }
+
+// The visits are in the order in which they were merged.
+pub data History { pool: Pool = Pool.new(), visits: List<Visit> = [] }
+
+pub data Admission { name: Text, is_new: Bool }
+
+fn History.holds(self, visit: Visit, contents: Contents) -> Bool {
+  visit.folders.has_all(contents.folders) and contents.files.all((path, bytes) => {
+    visit.files.get(path) is some(span) and @pool.bytes(span) == bytes
+  })
+}
+
+fn History.free_name(self, folder_name: Str) -> Text {
+  var name: Text = folder_name, number = 1
+  while @visits.any(visit => visit.name == name) {
+    number += 1
+    name = "{folder_name}~{number}"
+  }
+
+  name
+}
+
+// Records a visit, unless an earlier one of that name had all of this. Such a folder has been kept,
+// or copied in twice, or is what an interrupted removal left.
+pub fn History.admit(edit self, folder_name: Str, take contents: Contents) -> Admission {
+  for visit in @visits {
+    if visit.folder_name == folder_name and @holds(visit, contents) {
+      return Admission { name: visit.name, is_new: false }
+    }
+  }
+
+  Contents { folders, files } = take contents
+  var spans = Map<Text, Span>()
+  for path, bytes in take files { spans[path] = @pool.add(bytes) }
+
+  name = @free_name(folder_name)
+  @visits.push(Visit { name, folder_name, folders, files: spans })
+  Admission { name, is_new: true }
+}
+
+pub fn History.naming(self) -> Naming {
+  var naming = Naming.new()
+  for visit in @visits { naming.learn(visit.files.keys()) }
+  naming
+}
