@@ -1,0 +1,163 @@
+// Works out the tree of files that a unit's history is saved as:
+//
+//     logs/LOG/000001.log   a piece of that log
+//     logs/LOG/000002.gap   the mark of a gap
+//     other/VISIT/PATH      a file that no piece holds, under the first visit that had it
+//
+// It's worked out afresh from all the visits each time, so a late visit can close a gap, or show
+// that a join was wrong.
+import ./copies { LogCopy }
+import ./history { History, Visit }
+import ./index { Index, LogSummary, Receipt, Source, checksum }
+import ./names
+import ./pool { Pool, Span }
+import ./timeline { Gap }
+
+pub data Layout { files: Map<Text, Span>, index: Index }
+
+// A file that's a copy of a log. `visit` is its visit's position in the history.
+data LogFile { visit: Int, path: Text, text: Span }
+
+// A log's files, by the rank of their visit's name and their age.
+type LogFiles = Map<(Int, Int), LogFile>
+
+fn log_files(history: History) -> Map<Text, LogFiles> {
+  naming = history.naming()
+  by_name = List
+    .filled_by(history.visits.size, visit => visit)
+    .sorted_by(visit => names.sort_key(history.visits[visit].name))
+
+  var logs = Map<Text, LogFiles>()
+  for rank, visit in by_name {
+    for path, text in history.visits[visit].files {
+      slot = naming.slot(path) else continue
+
+      // A live file with nothing in it yet would only make a piece of nothing.
+      if slot.age == 0 and text.size == 0 { continue }
+
+      // If two names mean one age, as a.log.1 and a.1.log do, the longer file is the log's.
+      edit files = logs.get_or_insert(slot.log, Map())
+      if files.get((rank, slot.age)) is some(rival) and rival.text.size >= text.size { continue }
+      files[(rank, slot.age)] = LogFile { visit, path, text }
+    }
+  }
+
+  logs
+}
+
+// A timeline's piece, in terms of the files that it came from.
+data Piece { text: Span, files: List<LogFile>, gap_before: Gap? }
+
+fn pieces_of(pool: Pool, files: LogFiles) -> List<Piece> {
+  var all = List<LogCopy>()
+  for (visit, age), file in files {
+    all.push(LogCopy { visit, age, text: pool.bytes(file.text) })
+  }
+
+  all.sort_by(found => (found.visit, -found.age))
+
+  timeline.arrange(all).map(piece => Piece {
+    text: files[(piece.longest.visit, piece.longest.age)].text,
+    files: piece.members.map(member => files[(member.visit, member.age)]),
+    gap_before: piece.gap_before,
+  })
+}
+
+// The mark is a line of its own when a log's files are printed one after another.
+fn mark(gap: Gap, text_before: [u8]) -> List<u8> {
+  concat([if text_before.ends_with("\n") { "" } else { "\n" }, "--- GAP: {gap.reason} ---\n"])
+}
+
+type Tree {
+  files: Map<Text, Span> = Map(),
+  piece_paths: Map<(Int, Text), Text> = Map(),  // by a visit's position and a path in it
+  other_paths: Map<Text, Text> = Map(),         // by checksum
+}
+
+fn numbered_path(log: LogSummary, extension: Str) -> Text {
+  "logs/{log.name}/{(log.pieces + log.gaps.size + 1).zero_pad(6)}.{extension}"
+}
+
+fn Tree.add_log(edit self, edit pool: Pool, name: Str, pieces: [Piece]) -> LogSummary {
+  var log = LogSummary { name }
+  for at, piece in pieces {
+    if piece.gap_before is some(gap) {
+      mark_path = numbered_path(log, "gap")
+      text = mark(gap, pool.bytes(pieces[at - 1].text))
+      @files[mark_path] = pool.add(text)
+      log.gaps[mark_path] = gap
+    }
+
+    path = numbered_path(log, "log")
+    @files[path] = piece.text
+    for file in piece.files { @piece_paths[(file.visit, file.path)] = path }
+    log.pieces += 1
+    log.bytes += piece.text.size
+  }
+
+  log
+}
+
+// Finds a source for each of a visit's files, and stores those that no piece holds.
+fn Tree.add_visit(edit self, pool: Pool, position: Int, visit: Visit) -> Receipt {
+  var files = Map<Text, Source?>()
+  for path, span in visit.files {
+    bytes = pool.bytes(span)
+    files[path] = if bytes.is_empty() {
+      none
+    } else if @piece_paths.get((position, path)) is some(piece) {
+      Source { start_of: piece, size: span.size }
+    } else {
+      other = @other_paths.get_or_insert(checksum(bytes), "other/{visit.name}/{path}")
+      _ = @files.get_or_insert(other, span)
+      Source { start_of: other, size: span.size }
+    }
+  }
+
+  Receipt { name: visit.name, folder_name: visit.folder_name, folders: visit.folders, files }
+}
+
+fn Layout.gives(self, pool: Pool, source: Source?, bytes: [u8]) -> Bool {
+  Source { start_of, size } = source else return bytes.is_empty()
+  @files.get(start_of) is some(span) and pool.bytes(span).slice(0, size) == bytes
+}
+
+// Whether every visit can be had back from these files, by its receipt.
+pub fn Layout.keeps_every_visit(self, history: History) -> Bool {
+  @index.visits.size == history.visits.size and every i in 0..history.visits.size {
+    @keeps(history.pool, @index.visits[i], history.visits[i])
+  }
+}
+
+fn Layout.keeps(self, pool: Pool, receipt: Receipt, visit: Visit) -> Bool {
+  receipt.name == visit.name
+    and receipt.folders == visit.folders
+    and receipt.files.size == visit.files.size
+    and visit.files.all((path, span) => {
+      receipt.files.get(path) is some(source) and @gives(pool, source, pool.bytes(span))
+    })
+}
+
+// The history is only edited to add the marks' texts to its pool.
+pub fn plan(edit history: History) -> Layout {
+  claim result.keeps_every_visit(history)
+
+  var tree = Tree {}, logs = List<LogSummary>(), visits = List<Receipt>()
+  files_by_log = log_files(history)
+  for name in files_by_log.keys().sorted() {
+    pieces = pieces_of(history.pool, files_by_log[name])
+    logs.push(tree.add_log(edit history.pool, name, pieces))
+  }
+
+  for position, visit in history.visits {
+    visits.push(tree.add_visit(history.pool, position, visit))
+  }
+
+  var checksums = Map<Text, Text>()
+  for path, span in tree.files { checksums[path] = checksum(history.pool.bytes(span)) }
+
+  // Most of these visits' folders are long gone, so a mistake here couldn't be undone.
+  layout = Layout { files: tree.files, index: Index { logs, checksums, visits } }
+  if not layout.keeps_every_visit(history) { panic("the new history would lose a visit") }
+  layout
+}

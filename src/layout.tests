@@ -1,0 +1,99 @@
+import ./history { Contents }
+import ./samples { folder_with, lines }
+
+fn history_of(visits: [(Str, Contents)]) -> History {
+  var history = History {}
+  for (name, contents) in visits { _ = history.admit(name, contents) }
+  history
+}
+
+// Returns the text of each file in the tree, by its path.
+fn tree_of(visits: [(Str, Contents)]) -> Map<Text, Text> {
+  var history = history_of(visits), tree = Map<Text, Text>()
+  layout = plan(edit history)
+  for path, span in layout.files { tree[path] = history.pool.bytes(span).utf8_lossy() }
+  tree
+}
+
+const a = lines("a", 9)
+const b = lines("b", 9)
+
+test "each log gets its pieces, and other files are stored once" {
+  tree = tree_of([
+    ("v1", folder_with([("p.log", a), ("e.log", ""), ("conf", "x")])),
+    ("v2", folder_with([("log/p.log.1", a + "end\n"), ("log/p.log", b), ("log/conf", "x")])),
+  ])
+
+  expect tree == Map.of_pairs([
+    ("logs/p.log/000001.log", a + "end\n"),
+    ("logs/p.log/000002.log", b),
+    ("other/v1/conf", "x"),
+  ])
+}
+
+test "a gap's mark stands between the pieces, on a line of its own" {
+  tree =
+    tree_of([("v10", folder_with([("p.log", b)])), ("v9", folder_with([("p.log", "cut sho")]))])
+  expect tree == Map.of_pairs([
+    ("logs/p.log/000001.log", "cut sho"),
+    ("logs/p.log/000002.gap", "\n--- GAP: {Gap.unjoined.reason} ---\n"),
+    ("logs/p.log/000003.log", b),
+  ])
+}
+
+test "of two files with one age, the shorter is stored apart" {
+  expect tree_of([("v", folder_with([("p.1.log", "x\n"), ("p.log.1", a)]))])
+    == Map.of_pairs([("logs/p.log/000001.log", a), ("other/v/p.1.log", "x\n")])
+}
+
+test "the check notices a lost visit, a lost file and a changed one" {
+  var history = history_of([("v", folder_with([("p.log.1", a), ("p.log", b)]))])
+  var layout = plan(edit history)
+  match each(0..5) {
+    0 => layout.index.visits.clear()
+    1 => _ = layout.files.swap_remove("logs/p.log/000001.log")
+    2 => layout.files["logs/p.log/000001.log"] = layout.files["logs/p.log/000002.log"]
+    3 => layout.index.visits[0].files["p.log"] = none
+    else => layout.index.visits[0].files["p.log"] = Source {
+      start_of: "logs/p.log/000002.log",
+      size: 1,
+    }
+  }
+
+  expect not layout.keeps_every_visit(history)
+}
+
+table FileName | path: Str {
+  live         | "p.log"
+  zero         | "p.log.0"
+  first        | "p.log.1"
+  first_again  | "p.1.log"
+  second       | "p.log.2"
+  nested       | "old/p.log"
+  other        | "conf"
+}
+
+table Wording | text: Str {
+  nothing     | ""
+  short       | "1\n2"
+  enough      | "1\n2\n3\n4\n"
+  longer      | "1\n2\n3\n4\n5\n"
+  unrelated   | "a\nb\nc\nd\n"
+}
+
+test "any visits can be laid out, and their order of arrival doesn't change the logs" (
+  folders: List<Map<FileName, Wording>>,
+) {
+  visit_names = List.filled_by(folders.size, number => "v{number}")
+  var visits = List<(Str, Contents)>()
+  for number, files in folders {
+    var contents = Contents {}
+    for name, wording in files { contents.files[name.path] = copy wording.text.bytes }
+    visits.push((visit_names[number], contents))
+  }
+
+  var forward = tree_of(visits), backward = tree_of(visits.reversed())
+  forward.retain((path, _) => path.starts_with("logs/"))
+  backward.retain((path, _) => path.starts_with("logs/"))
+  expect forward == backward
+}
