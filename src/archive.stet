@@ -1,0 +1,81 @@
+// The history folder, which has a tree for each unit. A tree is never edited. A new one is written
+// beside it and takes its place in one step, so a power cut leaves one or the other.
+import io
+import ./index { Index }
+import ./layout { Layout }
+import ./pool { Pool }
+import ./saved { Saved, write_draft }
+
+// The tree that's being written, or the one that it has just replaced.
+const draft = ".loghistory-draft"
+
+// On a disk that can't swap two names, a unit's old tree waits here until the new one is in place.
+const aside = ".loghistory-aside"
+
+pub type Archive { root: io.Folder, lock: io.Lock }
+
+// Waits until no other run is using the history.
+pub fn Archive.open_to_edit(path: Path) -> Archive {
+  io.make_folders(path)
+  root = io.Folder.open_to_edit(path)
+  lock = root.lock()
+  archive = Archive { root, lock }
+  archive.settle()
+  archive
+}
+
+// Waits until no other run is changing the history.
+pub fn Archive.open_to_read(path: Path) -> Archive {
+  root = io.Folder.open_to_read(path)
+  lock = root.lock(shared: true)
+  Archive { root, lock }
+}
+
+// Returns none if the unit has no history yet.
+pub fn Archive.unit(self, name: Str) -> Saved? {
+  for path in [Text(name), "{aside}/{name}"] {
+    if @root.exists(path) { return Saved.open(@root.subfolder(path)) }
+  }
+
+  none
+}
+
+fn Archive.names_set_aside(self) -> List<Text> {
+  @root.list_names(aside) catch io.Error { reason: :missing, .. } { [] }
+}
+
+// Cleans up after a save, whether or not it finished. Every unit's tree is then in place, durably.
+fn Archive.settle(self) {
+  for unit in @names_set_aside() {
+    if not @root.exists(unit) { @root.rename_new("{aside}/{unit}", unit) }
+  }
+
+  // A run that was killed may not have synced its swap, and the old tree has to outlast that.
+  @root.sync()
+  for leftover in [draft, aside] {
+    if @root.exists(leftover) { @root.remove_tree(leftover) }
+  }
+}
+
+fn Archive.put_in_place(self, unit: Str) {
+  if @root.exists(unit) {
+    if @root.swap(draft, unit) { return }
+    @root.make_folders(aside)
+    @root.rename_new(unit, "{aside}/{unit}")
+  }
+
+  @root.rename_new(draft, unit)
+}
+
+// Makes `layout` the unit's history, durably. `present` is the index of the tree that it replaces.
+pub fn Archive.save(self, unit: Str, present: read Index?, pool: Pool, layout: Layout) {
+  {
+    write_draft(@root, draft, unit, present, pool, layout)
+    @put_in_place(unit)
+  } catch e {
+    @settle()
+    fail e
+  }
+
+  @settle()
+}

@@ -1,0 +1,64 @@
+import system { FakeDisk }
+import ./history { Contents, History }
+import ./problem { Problem }
+import ./samples { folder_with, lines }
+
+with Fs, Disk, FileInfo, FileControl = FakeDisk.new()
+
+fn first() -> Contents {
+  files = folder_with([("p.log.1", lines("a", 9)), ("p.log", lines("b", 5)), ("etc/empty", "")])
+  Contents { ..files, folders: Set.of(["etc", "unused"]) }
+}
+
+fn second() -> Contents {
+  folder_with([("p.log.2", lines("a", 9)), ("p.log.1", lines("b", 9))])
+}
+
+fn add_visit(name: Str, contents: Contents) {
+  archive = Archive.open_to_edit("h")
+  present = archive.unit("u")
+  var history = present?.load() else History {}
+  _ = history.admit(name, contents)
+  planned = layout.plan(edit history)
+  archive.save("u", present?.index, history.pool, planned)
+}
+
+fn recover(name: Str) -> Contents? { (try Archive.open_to_read("h").unit("u")).recover(name) }
+
+test "visits read back after the history has grown, with or without swaps and links" {
+  Fs.supports_swaps = each(true, false)
+  Fs.supports_links = each(true, false)
+  add_visit("v1", first())
+  add_visit("v2", second())
+  expect recover("v1") == first() and recover("v2") == second() and recover("v3") is none
+  expect io.list_names("h") == ["u"]
+}
+
+test "a power cut at any point of a save keeps the earlier visits" {
+  Fs.supports_swaps = each(true, false)
+  add_visit("v1", first())
+  Disk.power_loss_after = each(0..45)
+  was_saved = {
+    add_visit("v2", second())
+    true
+  } catch _ {
+    false
+  }
+
+  Disk.restart(each(0..4))
+
+  expect recover("v1") == first()
+  if was_saved { expect recover("v2") == second() }
+
+  add_visit("v2", second())
+  expect recover("v1") == first() and recover("v2") == second()
+  expect io.list_names("h") == ["u"]
+}
+
+test "a history that was changed, or has a stranger's file in it, isn't built on" {
+  add_visit("v1", first())
+  path = each("h/u/logs/p.log/000001.log", "h/u/index.json", "h/u/index.sha256", "h/u/notes.txt")
+  Fs.write_file(path, "changed")
+  expect add_visit("v2", second()) fails Problem { .. }
+  expect Fs.files[path] == "changed".bytes
+}

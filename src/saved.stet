@@ -1,0 +1,138 @@
+// One unit's history on the disk. Nothing is read from it without checking its checksum.
+import file_details
+import io
+import json
+import ./history { Contents, History, Visit }
+import ./index { Index, Receipt, Source, checksum }
+import ./layout { Layout }
+import ./pool { Pool, Span }
+import ./problem { Problem }
+
+const index_name = "index.json"
+const seal_name = "index.sha256"
+
+pub type Saved { folder: io.Folder, pub readonly index: Index }
+
+// The index's own checksum, as sha256sum writes it.
+fn seal(index_bytes: [u8]) -> Text { "{checksum(index_bytes)}  {index_name}\n" }
+
+fn damage(folder: io.Folder, path: Str) -> Problem {
+  Problem { path: folder.name_of(path), reason: "damaged or edited since it was saved" }
+}
+
+pub fn Saved.open(take folder: io.Folder) -> Saved {
+  bytes = folder.read(index_name)
+  if folder.read(seal_name) != seal(bytes).bytes { fail damage(folder, index_name) }
+
+  index = json.decode_saved<Index>(bytes) catch e {
+    fail Problem { path: folder.name_of(index_name), reason: "this version can't read it: {e}" }
+  }
+
+  Saved { folder, index }
+}
+
+fn Saved.read(self, path: Str) -> List<u8> {
+  bytes = @folder.read(path)
+  if @index.checksums.get(path) != checksum(bytes) { fail damage(@folder, path) }
+  bytes
+}
+
+// Reads one visit back from the disk. Returns none if there's no visit of that name.
+pub fn Saved.recover(self, visit: Str) -> Contents? {
+  receipt = try @index.visits.first_where(other => other.name == visit)
+  var contents = Contents { folders: receipt.folders }
+  for path, source in receipt.files {
+    var bytes = List<u8>()
+    if source is some(Source { start_of, size }) {
+      bytes = @read(start_of)
+      if bytes.size < size { fail damage(@folder, index_name) }
+      bytes.truncate(size)
+    }
+
+    contents.files[path] = bytes
+  }
+
+  contents
+}
+
+// Reads all the visits back. It fails if the tree has a file that someone added, since the next
+// save would drop that.
+pub fn Saved.load(self) -> History {
+  for entry in @folder.walk(enter: _ => true) {
+    is_ours =
+      @index.checksums.has(entry.name) or entry.name == index_name or entry.name == seal_name
+    if entry.stat.kind is not :folder and not is_ours {
+      fail Problem {
+        path: @folder.name_of(entry.name),
+        reason: "not part of the history; move it out",
+      }
+    }
+  }
+
+  var history = History {}, spans = Map<Text, Span>()
+  for path, _ in @index.checksums { spans[path] = history.pool.add(@read(path)) }
+
+  nothing = history.pool.add([])
+  for Receipt { name, folder_name, folders, files } in @index.visits {
+    var visit = Visit { name, folder_name, folders, files: Map() }
+    for path, source in files {
+      visit.files[path] = if source is some(Source { start_of, size }) {
+        whole = spans.get(start_of) else fail damage(@folder, index_name)
+        if whole.size < size { fail damage(@folder, index_name) }
+        Span { ..whole, size }
+      } else {
+        nothing
+      }
+    }
+
+    history.visits.push(visit)
+  }
+
+  history
+}
+
+// Fails if the name is taken, as it may be on a disk that ignores case. Nothing is synced.
+pub fn write_new(folder: io.Folder, path: Str, bytes: [u8]) {
+  if path.cut_last('/') is (parent, some(_)) { folder.make_folders(parent, durable: false) }
+  file = folder.create_new(path, none)
+  file.add(bytes)
+  file.close()
+}
+
+// Returns false if the disk has no hard links, or won't let this user make this one.
+fn try_link(root: io.Folder, from: Str, to: Str) -> Bool {
+  root.make_folders(to.cut_last('/').0, durable: false)
+  file_details.make_hard_link_in(root, from, to) catch e {
+    if e.reason is :unsupported | :denied | :invalid | :cross_device { return false }
+    fail e
+  }
+
+  true
+}
+
+// Writes a new tree at `draft`, below the history's top folder, and syncs it. A file that the
+// unit's present tree has too is linked to, so that a merge only writes what's new.
+pub fn write_draft(
+  root: io.Folder,
+  draft: Str,
+  unit: Str,
+  present: read Index?,
+  pool: Pool,
+  layout: Layout,
+) {
+  var present_paths = Map<Text, Text>()
+  if present is some(old_index) {
+    for path, sum in old_index.checksums { present_paths[sum] = path }
+  }
+
+  for path, span in layout.files {
+    same = present_paths.get(layout.index.checksums[path])
+    if same is some(old_path) and try_link(root, "{unit}/{old_path}", "{draft}/{path}") { continue }
+    write_new(root, "{draft}/{path}", pool.bytes(span))
+  }
+
+  index_text = json.pretty(json.encode(layout.index)) + "\n"
+  write_new(root, "{draft}/{index_name}", index_text)
+  write_new(root, "{draft}/{seal_name}", seal(index_text))
+  root.sync_tree(draft)
+}
