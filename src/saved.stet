@@ -20,6 +20,8 @@ fn damage(folder: io.Folder, path: Str) -> Problem {
   Problem { path: folder.name_of(path), reason: "damaged or edited since it was saved" }
 }
 
+pub fn is_history(folder: io.Folder) -> Bool { folder.exists(seal_name) }
+
 pub fn Saved.open(take folder: io.Folder) -> Saved {
   bytes = folder.read(index_name)
   if folder.read(seal_name) != seal(bytes).bytes { fail damage(folder, index_name) }

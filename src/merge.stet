@@ -1,0 +1,89 @@
+// The merge command. Trouble with one visit or unit is reported, and the others go ahead.
+import io
+import ./archive { Archive }
+import ./history { Admission, History }
+import ./layout
+import ./problem { Problem }
+import ./report { Report, describe_logs, say }
+import ./saved
+import ./visits { Listing }
+
+// Takes the visits in a unit's folder into its history, in memory. Returns them by folder name.
+fn admit_visits(
+  unit: Str,
+  folder: io.Folder,
+  edit history: History,
+  edit report: Report,
+) -> Map<Text, Admission> {
+  var listings = Map<Text, Listing>(), naming = history.naming()
+  for name in visits.folder_names(folder) {
+    listing = visits.list(folder.subfolder(name)) catch e {
+      report.trouble("{unit}/{name} wasn't merged: {e}")
+      continue
+    }
+
+    naming.learn(listing.files)
+    listings[name] = listing
+  }
+
+  var admissions = Map<Text, Admission>()
+  for name, listing in listings {
+    // This keeps a mistyped command from taking in a folder of photos. What's left of a visit that
+    // was being removed may have no log either.
+    is_known = history.visits.any(visit => visit.folder_name == name)
+    if not is_known and listing.files.all(path => naming.slot(path) is none) {
+      report.trouble("{unit}/{name} wasn't merged: it has no log in it")
+      continue
+    }
+
+    contents = visits.read(folder.subfolder(name), listing) catch e {
+      report.trouble("{unit}/{name} wasn't merged: {e}")
+      continue
+    }
+
+    admissions[name] = history.admit(name, contents)
+  }
+
+  admissions
+}
+
+fn describe(folder_name: Str, admission: Admission) -> Text {
+  verb = if admission.is_new { "merged" } else { "already merged" }
+  if admission.name == folder_name { verb } else { "{verb} as {admission.name}" }
+}
+
+fn merge_unit(archive: Archive, unit: Str, folder: io.Folder, edit report: Report) {
+  if saved.is_history(folder) {
+    fail Problem { path: folder.name, reason: "a history, and not a folder of visits" }
+  }
+
+  if visits.folder_names(folder).is_empty() { return }
+
+  present = archive.unit(unit)
+  var history = present?.load() else History {}
+  admissions = admit_visits(unit, folder, edit history, edit report)
+  if admissions.is_empty() { return }
+
+  planned = layout.plan(edit history)
+  if present?.index != planned.index { archive.save(unit, present?.index, history.pool, planned) }
+
+  for name, admission in admissions { say("{unit}/{name}: {describe(name, admission)}") }
+  describe_logs(unit, planned.index)
+}
+
+pub fn run(visits_path: Path, history_path: Path, edit report: Report) {
+  if io.is_within(history_path, visits_path) or io.is_within(visits_path, history_path) {
+    fail Problem {
+      path: history_path.display(),
+      reason: "the history has to be apart from the visits",
+    }
+  }
+
+  top = io.Folder.open_to_read(visits_path)
+  archive = Archive.open_to_edit(history_path)
+  for unit in visits.folder_names(top) {
+    merge_unit(archive, unit, top.subfolder(unit), edit report) catch e {
+      report.trouble("{unit} wasn't merged: {e}")
+    }
+  }
+}

@@ -1,0 +1,47 @@
+// Reads the folders that the technicians bring back. No link in them is followed.
+import io
+import ./history { Contents }
+import ./names
+import ./problem { Problem }
+
+// The paths below a visit folder.
+pub data Listing { folders: Set<Text> = Set(), files: List<Text> = [] }
+
+// Returns the folders in `parent`. A hidden one may be a copy that isn't finished.
+pub fn folder_names(parent: io.Folder) -> List<Text> {
+  parent.list()
+    .filter(entry => entry.stat.kind is :folder)
+    .map(entry => entry.name)
+    .filter(name => not name.starts_with(".") and name != "lost+found")
+    .sorted_by(name => names.sort_key(name))
+}
+
+pub fn list(visit: io.Folder) -> Listing {
+  var listing = Listing {}
+  for entry in visit.walk(enter: _ => true) {
+    match entry.stat.kind {
+      :folder => listing.folders.add(entry.name)
+      :file => listing.files.push(entry.name)
+      else => {}
+    }
+  }
+
+  listing
+}
+
+// The kernel says so by refusing a lease. It can't tell for another user's file.
+pub fn fail_if_being_written(visit: io.Folder, path: Str) {
+  if visit.is_open_for_writing(path) == true {
+    fail Problem { path: visit.name_of(path), reason: "still being written" }
+  }
+}
+
+pub fn read(visit: io.Folder, listing: Listing) -> Contents {
+  var contents = Contents { folders: listing.folders }
+  for path in listing.files {
+    fail_if_being_written(visit, path)
+    contents.files[path] = visit.read(path)
+  }
+
+  contents
+}
