@@ -3,8 +3,10 @@
 import io
 import ./index { Index }
 import ./layout { Layout }
+import ./names
 import ./pool { Pool }
 import ./saved { Saved, write_draft }
+import ./visits
 
 // The tree that's being written, or the one that it has just replaced.
 const draft = ".loghistory-draft"
@@ -42,6 +44,11 @@ pub fn Archive.unit(self, name: Str) -> Saved? {
 
 fn Archive.names_set_aside(self) -> List<Text> {
   @root.list_names(aside) catch io.Error { reason: :missing, .. } { [] }
+}
+
+pub fn Archive.unit_names(self) -> List<Text> {
+  units = Set.of(visits.folder_names(@root) + @names_set_aside())
+  units.keys().sorted_by(name => names.sort_key(name))
 }
 
 // Cleans up after a save, whether or not it finished. Every unit's tree is then in place, durably.

@@ -3,16 +3,23 @@ import cli
 import io
 import ./merge
 import ./report { Report }
+import ./restore
+import ./status
 
 // Merges copies of rotating log folders into one history for each unit.
 type Command =
   | merge(visits: cli.File, history: cli.File)  // merge each VISITS/UNIT/VISIT into HISTORY/UNIT
+  | status(history: cli.File)  // check the history, and list its visits, logs and gaps
+  // make a visit's folder again, as OUT
+  | restore(history: cli.File, unit: Text, visit: Text, out: cli.File)
 
 Command is cli.Cli
 
 fn run(command: Command, edit report: Report) {
   match command {
     :merge(visits, history) => merge.run(visits.path(), history.path(), edit report)
+    :status(history) => status.run(history.path(), edit report)
+    :restore(history, unit, visit, out) => restore.run(history.path(), unit, visit, out.path())
   }
 }
 

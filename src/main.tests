@@ -110,3 +110,39 @@ test "mistaken folders are refused" with scenarios {
     expect whole_log() == a
   })
 }
+
+test "a visit is restored as it was, though its files have grown since" with scenarios {
+  on_machine(() => {
+    add_visit("v1", [a, "b 0\nb"])
+    write_file("in/u/v1/etc/unit.conf", "id=7")
+    add_visit("v2", [a, b, ""])
+    expect run_command("merge in h").exit_code == 0
+
+    expect run_command("restore h u v1 out") == CommandResult {}
+    expect files_below("out") == ["out/etc/unit.conf", "out/p.log", "out/p.log.1"]
+    expect read_file("out/p.log") == "b 0\nb" and read_file("out/p.log.1") == a
+    expect read_file("out/etc/unit.conf") == "id=7"
+
+    expect run_command("restore h u v2 out") == trouble(2, "\"out\": it already exists")
+    expect run_command("restore h u v2 h/u/x") == trouble(2, "\"h/u/x\": inside the history")
+    expect run_command("restore h u v3 x") == trouble(2, "\"u/v3\": no such visit in the history")
+    expect run_command("restore h w v1 x") == trouble(2, "\"w/v1\": no such visit in the history")
+  })
+}
+
+test "status finds damage, which only costs the visits that needed that file" with scenarios {
+  on_machine(() => {
+    add_visit("v1", [a, b])
+    add_visit("v2", [b, c])
+    expect run_command("merge in h").exit_code == 0
+    expect run_command("status h") == CommandResult {
+      stdout: "u/v1: 2 files\nu/v2: 2 files\nu: p.log has 3 pieces, 108 bytes and 0 gaps\n",
+    }
+
+    write_file("h/u/logs/p.log/000001.log", d)
+    damage = "\"h/u/logs/p.log/000001.log\": damaged or edited since it was saved"
+    expect run_command("status h") == trouble(1, "u didn't pass its check: {damage}")
+    expect run_command("restore h u v1 out") == trouble(2, damage)
+    expect run_command("restore h u v2 out") == CommandResult {}
+  })
+}
