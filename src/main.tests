@@ -38,8 +38,8 @@ test "a late visit closes a gap" with scenarios {
     add_visit("v3", [c, d])
     expect run_command("merge in h") == CommandResult {
       stdout: """
-        u/v1: merged
-        u/v3: merged
+        u/v1: merged, removed
+        u/v3: merged, removed
         u: p.log has 4 pieces, 128 bytes and 1 gap
           logs/p.log/000003.gap: {Gap.unjoined.reason}
 
@@ -51,6 +51,7 @@ test "a late visit closes a gap" with scenarios {
     add_visit("v2", [b, lines("c", 4)])
     expect run_command("merge in h").stdout.ends_with("4 pieces, 144 bytes and 0 gaps\n")
     expect whole_log() == a + b + c + d
+    expect files_below("in") == []
   })
 }
 
@@ -144,5 +145,17 @@ test "status finds damage, which only costs the visits that needed that file" wi
     expect run_command("status h") == trouble(1, "u didn't pass its check: {damage}")
     expect run_command("restore h u v1 out") == trouble(2, damage)
     expect run_command("restore h u v2 out") == CommandResult {}
+  })
+}
+
+test "a folder that's copied in again is known, and a reused name gets a number" with scenarios {
+  on_machine(() => {
+    add_visit("logs", [a, b])
+    expect run_command("merge in h").stdout.starts_with("u/logs: merged, removed\n")
+    add_visit("logs", [a, b])
+    expect run_command("merge in h").stdout.starts_with("u/logs: already merged, removed\n")
+    add_visit("logs", [b, c])
+    expect run_command("merge in h").stdout.starts_with("u/logs: merged as logs~2, removed\n")
+    expect whole_log() == a + b + c
   })
 }

@@ -4,8 +4,9 @@ import ./archive { Archive }
 import ./history { Admission, History }
 import ./layout
 import ./problem { Problem }
+import ./removal
 import ./report { Report, describe_logs, say }
-import ./saved
+import ./saved { Saved }
 import ./visits { Listing }
 
 // Takes the visits in a unit's folder into its history, in memory. Returns them by folder name.
@@ -67,7 +68,18 @@ fn merge_unit(archive: Archive, unit: Str, folder: io.Folder, edit report: Repor
   planned = layout.plan(edit history)
   if present?.index != planned.index { archive.save(unit, present?.index, history.pool, planned) }
 
-  for name, admission in admissions { say("{unit}/{name}: {describe(name, admission)}") }
+  on_disk = archive.unit(unit) else fail io.Error { path: unit, reason: :missing }
+  for name, admission in admissions {
+    outcome = "{unit}/{name}: {describe(name, admission)}"
+    removal.remove_visit(folder, name, on_disk, admission.name) catch e {
+      say("{outcome}, kept")
+      report.trouble("{unit}/{name} wasn't removed: {e}")
+      continue
+    }
+
+    say("{outcome}, removed")
+  }
+
   describe_logs(unit, planned.index)
 }
 
@@ -79,7 +91,9 @@ pub fn run(visits_path: Path, history_path: Path, edit report: Report) {
     }
   }
 
-  top = io.Folder.open_to_read(visits_path)
+  // A run that merges into another history mustn't take half of a visit.
+  top = io.Folder.open_to_edit(visits_path)
+  _lock = top.lock()
   archive = Archive.open_to_edit(history_path)
   for unit in visits.folder_names(top) {
     merge_unit(archive, unit, top.subfolder(unit), edit report) catch e {

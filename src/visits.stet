@@ -4,8 +4,8 @@ import ./history { Contents }
 import ./names
 import ./problem { Problem }
 
-// The paths below a visit folder.
-pub data Listing { folders: Set<Text> = Set(), files: List<Text> = [] }
+// The paths below a visit folder. `others` are links, pipes and devices.
+pub data Listing { folders: Set<Text> = Set(), files: List<Text> = [], others: List<Text> = [] }
 
 // Returns the folders in `parent`. A hidden one may be a copy that isn't finished.
 pub fn folder_names(parent: io.Folder) -> List<Text> {
@@ -22,11 +22,26 @@ pub fn list(visit: io.Folder) -> Listing {
     match entry.stat.kind {
       :folder => listing.folders.add(entry.name)
       :file => listing.files.push(entry.name)
-      else => {}
+      else => listing.others.push(entry.name)
     }
   }
 
   listing
+}
+
+// Fails if the visit has something that the history doesn't hold, or if some of it is on another
+// disk than the unit's folder. That may be the unit's own card, which isn't ours to empty.
+pub fn fail_unless_ordinary(unit: io.Folder, visit: io.Folder, listing: Listing) {
+  if listing.others.first() is some(path) {
+    fail Problem { path: visit.name_of(path), reason: "neither a file nor a folder" }
+  }
+
+  device = unit.stat()?.device
+  for path in [Text("")] + listing.folders.keys() {
+    if visit.stat(path)?.device != device {
+      fail Problem { path: visit.name_of(path), reason: "another disk is mounted there" }
+    }
+  }
 }
 
 // The kernel says so by refusing a lease. It can't tell for another user's file.

@@ -25,6 +25,7 @@ seq 21 30 > visits/u/v2/p.log
 expect_exit 0 "$PROGRAM" merge visits history
 seq 1 30 > expected
 cat history/u/logs/p.log/* | cmp - expected
+[ -z "$(ls -A visits/u)" ]
 (cd history/u && sha256sum --quiet -c index.sha256)
 
 expect_exit 2 "$PROGRAM" merge missing history
