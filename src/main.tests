@@ -159,3 +159,13 @@ test "a folder that's copied in again is known, and a reused name gets a number"
     expect whole_log() == a + b + c
   })
 }
+
+test "--keep leaves the folders, and a later merge removes them" with scenarios {
+  on_machine(() => {
+    add_visit("v1", [a, b])
+    expect run_command("merge in h --keep").stdout.starts_with("u/v1: merged, kept\n")
+    expect files_below("in") == ["in/u/v1/p.log", "in/u/v1/p.log.1"]
+    expect run_command("merge in h").stdout.starts_with("u/v1: already merged, removed\n")
+    expect files_below("in") == [] and whole_log() == a + b
+  })
+}

@@ -53,7 +53,7 @@ fn describe(folder_name: Str, admission: Admission) -> Text {
   if admission.name == folder_name { verb } else { "{verb} as {admission.name}" }
 }
 
-fn merge_unit(archive: Archive, unit: Str, folder: io.Folder, edit report: Report) {
+fn merge_unit(archive: Archive, unit: Str, folder: io.Folder, keep: Bool, edit report: Report) {
   if saved.is_history(folder) {
     fail Problem { path: folder.name, reason: "a history, and not a folder of visits" }
   }
@@ -71,6 +71,11 @@ fn merge_unit(archive: Archive, unit: Str, folder: io.Folder, edit report: Repor
   on_disk = archive.unit(unit) else fail io.Error { path: unit, reason: :missing }
   for name, admission in admissions {
     outcome = "{unit}/{name}: {describe(name, admission)}"
+    if keep {
+      say("{outcome}, kept")
+      continue
+    }
+
     removal.remove_visit(folder, name, on_disk, admission.name) catch e {
       say("{outcome}, kept")
       report.trouble("{unit}/{name} wasn't removed: {e}")
@@ -83,7 +88,9 @@ fn merge_unit(archive: Archive, unit: Str, folder: io.Folder, edit report: Repor
   describe_logs(unit, planned.index)
 }
 
-pub fn run(visits_path: Path, history_path: Path, edit report: Report) {
+pub fn run(visits_path: Path, history_path: Path, keep: Bool, edit report: Report) {
+  claim if keep { removal.remove_visit never called }
+
   if io.is_within(history_path, visits_path) or io.is_within(visits_path, history_path) {
     fail Problem {
       path: history_path.display(),
@@ -91,12 +98,13 @@ pub fn run(visits_path: Path, history_path: Path, edit report: Report) {
     }
   }
 
+  top = if keep { io.Folder.open_to_read(visits_path) } else { io.Folder.open_to_edit(visits_path) }
+
   // A run that merges into another history mustn't take half of a visit.
-  top = io.Folder.open_to_edit(visits_path)
-  _lock = top.lock()
+  _lock = top.lock(shared: keep)
   archive = Archive.open_to_edit(history_path)
   for unit in visits.folder_names(top) {
-    merge_unit(archive, unit, top.subfolder(unit), edit report) catch e {
+    merge_unit(archive, unit, top.subfolder(unit), keep, edit report) catch e {
       report.trouble("{unit} wasn't merged: {e}")
     }
   }
