@@ -58,6 +58,8 @@ fn merge_unit(archive: Archive, unit: Str, folder: io.Folder, keep: Bool, edit r
     fail Problem { path: folder.name, reason: "a history, and not a folder of visits" }
   }
 
+  // A run that was killed may have removed a visit, and not synced that.
+  if not keep { folder.sync() }
   if visits.folder_names(folder).is_empty() { return }
 
   present = archive.unit(unit)

@@ -1,12 +1,13 @@
 // The status command, which checks every file of each unit's history, and says what it holds.
 import ./archive { Archive }
+import ./names
 import ./report { Report, describe_logs, say }
 
 fn describe_unit(archive: Archive, unit: Str) {
   present = archive.unit(unit) else return
   _ = present.load()
 
-  for visit in present.index.visits {
+  for visit in present.index.visits.sorted_by(receipt => names.sort_key(receipt.name)) {
     say("{unit}/{visit.name}: {visit.files.size.with_noun("file", "files")}")
   }
 
