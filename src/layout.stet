@@ -6,6 +6,7 @@
 //
 // It's worked out afresh from all the visits each time, so a late visit can close a gap, or show
 // that a join was wrong.
+import gzip
 import ./copies { LogCopy }
 import ./history { History, Visit }
 import ./index { Index, LogSummary, Receipt, Source, checksum }
@@ -15,22 +16,35 @@ import ./timeline { Gap }
 
 pub data Layout { files: Map<Text, Span>, index: Index }
 
-// A file that's a copy of a log. `visit` is its visit's position in the history.
-data LogFile { visit: Int, path: Text, text: Span }
+// A file that's a copy of a log. `visit` is its visit's position in the history, and `text` is
+// what the file holds once it's unpacked.
+data LogFile { visit: Int, path: Text, text: Span, is_gzipped: Bool }
 
 // A log's files, by the rank of their visit's name and their age.
 type LogFiles = Map<(Int, Int), LogFile>
 
-fn log_files(history: History) -> Map<Text, LogFiles> {
+// Returns none if the file is damaged, as by a copy that was cut short. It's then stored like any
+// other file, and leaves a gap in its log.
+fn unpack(edit pool: Pool, packed: Span) -> Span? {
+  text = gzip.decompress(pool.bytes(packed)) catch _ { return none }
+  pool.add(text)
+}
+
+fn log_files(edit history: History) -> Map<Text, LogFiles> {
   naming = history.naming()
   by_name = List
     .filled_by(history.visits.size, visit => visit)
     .sorted_by(visit => names.sort_key(history.visits[visit].name))
 
-  var logs = Map<Text, LogFiles>()
+  var logs = Map<Text, LogFiles>(), unpacked = Map<Span, Span?>()
   for rank, visit in by_name {
-    for path, text in history.visits[visit].files {
+    for path, span in history.visits[visit].files {
       slot = naming.slot(path) else continue
+      if slot.is_gzipped and not unpacked.has(span) {
+        unpacked[span] = unpack(edit history.pool, span)
+      }
+
+      text = if slot.is_gzipped { unpacked[span] else continue } else { span }
 
       // A live file with nothing in it yet would only make a piece of nothing.
       if slot.age == 0 and text.size == 0 { continue }
@@ -38,7 +52,7 @@ fn log_files(history: History) -> Map<Text, LogFiles> {
       // If two names mean one age, as a.log.1 and a.1.log do, the longer file is the log's.
       edit files = logs.get_or_insert(slot.log, Map())
       if files.get((rank, slot.age)) is some(rival) and rival.text.size >= text.size { continue }
-      files[(rank, slot.age)] = LogFile { visit, path, text }
+      files[(rank, slot.age)] = LogFile { visit, path, text, is_gzipped: slot.is_gzipped }
     }
   }
 
@@ -90,7 +104,11 @@ fn Tree.add_log(edit self, edit pool: Pool, name: Str, pieces: [Piece]) -> LogSu
 
     path = numbered_path(log, "log")
     @files[path] = piece.text
-    for file in piece.files { @piece_paths[(file.visit, file.path)] = path }
+    for file in piece.files {
+      // Packing the text again might not give the same bytes, so a packed file is stored too.
+      if not file.is_gzipped { @piece_paths[(file.visit, file.path)] = path }
+    }
+
     log.pieces += 1
     log.bytes += piece.text.size
   }
@@ -138,12 +156,12 @@ fn Layout.keeps(self, pool: Pool, receipt: Receipt, visit: Visit) -> Bool {
     })
 }
 
-// The history is only edited to add the marks' texts to its pool.
+// The history is only edited to add the marks and the unpacked texts to its pool.
 pub fn plan(edit history: History) -> Layout {
   claim result.keeps_every_visit(history)
 
   var tree = Tree {}, logs = List<LogSummary>(), visits = List<Receipt>()
-  files_by_log = log_files(history)
+  files_by_log = log_files(edit history)
   for name in files_by_log.keys().sorted() {
     pieces = pieces_of(history.pool, files_by_log[name])
     logs.push(tree.add_log(edit history.pool, name, pieces))

@@ -1,3 +1,4 @@
+import gzip
 import ./history { Contents }
 import ./samples { folder_with, lines }
 
@@ -44,6 +45,30 @@ test "a gap's mark stands between the pieces, on a line of its own" {
 test "of two files with one age, the shorter is stored apart" {
   expect tree_of([("v", folder_with([("p.1.log", "x\n"), ("p.log.1", a)]))])
     == Map.of_pairs([("logs/p.log/000001.log", a), ("other/v/p.1.log", "x\n")])
+}
+
+test "a compressed generation is joined, and its own bytes are stored once" {
+  packed = gzip.compress(a)
+  var second = folder_with([("p.log.1", b)]), third = folder_with([("p.log.2", b)])
+  second.files["p.log.2.gz"] = packed
+  third.files["p.log.3.gz"] = packed
+
+  expect tree_of([("v1", folder_with([("p.log", lines("a", 5))])), ("v2", second), ("v3", third)])
+    == Map.of_pairs([
+      ("logs/p.log/000001.log", a),
+      ("logs/p.log/000002.log", b),
+      ("other/v2/p.log.2.gz", packed.utf8_lossy()),
+    ])
+}
+
+test "a compressed file that can't be unpacked is stored, and leaves a gap" {
+  expect tree_of([("v", folder_with([("p.log.2", a), ("p.log.1.gz", "cut"), ("p.log", b)]))])
+    == Map.of_pairs([
+      ("logs/p.log/000001.log", a),
+      ("logs/p.log/000002.gap", "--- GAP: {Gap.file_missing.reason} ---\n"),
+      ("logs/p.log/000003.log", b),
+      ("other/v/p.log.1.gz", "cut"),
+    ])
 }
 
 test "the check notices a lost visit, a lost file and a changed one" {

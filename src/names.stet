@@ -1,10 +1,10 @@
 // What a file's name says about it: which log it belongs to, and how often it has been rotated.
 
 // A file's place in its visit. The live file's age is 0, and each rotation adds 1.
-pub data Slot { log: Text, age: Int }
+pub data Slot { log: Text, age: Int, is_gzipped: Bool = false }
 
 // The parts of a path. For var/power.log.2 they're "var/", "power.log" and 2.
-data Name { folder: Text, stem: Text, number: Int? }
+data Name { folder: Text, stem: Text, number: Int?, is_gzipped: Bool = false }
 
 // A longer number is a date or a serial number, and not a count of rotations.
 const max_digits = 3
@@ -24,16 +24,17 @@ fn cut_number(name: Str) -> (Str, Int)? {
 fn Name.of(path: Str) -> Name {
   start = if path.bytes.find_last('/') is some(slash) { slash + 1 } else { 0 }
   folder = path[..start]
-  file = path[start..]
-  if cut_number(file) is some((stem, number)) { return Name { folder, stem, number } }
+  file = path[start..].trim_suffix(".gz")
+  is_gzipped = path.ends_with(".gz")
+  if cut_number(file) is some((stem, number)) { return Name { folder, stem, number, is_gzipped } }
 
   if file.cut_last('.') is (rest, some(extension))
       and extensions.has(extension.lower_ascii())
       and cut_number(rest) is some((stem, number)) {
-    return Name { folder, stem: "{stem}.{extension}", number }
+    return Name { folder, stem: "{stem}.{extension}", number, is_gzipped }
   }
 
-  Name { folder, stem: file, number: none }
+  Name { folder, stem: path[start..], number: none }
 }
 
 // What the visits show about the files that have one stem.
@@ -74,7 +75,8 @@ pub fn Naming.slot(self, path: Str) -> Slot? {
   // log's name, unless it's needed to tell two logs apart.
   log = if usage.is_in_several_folders { name.folder + name.stem } else { name.stem }
   number = name.number else return Slot { log, age: 0 }
-  Slot { log, age: if usage.has_zero and usage.has_live_name { number + 1 } else { number } }
+  age = if usage.has_zero and usage.has_live_name { number + 1 } else { number }
+  Slot { log, age, is_gzipped: name.is_gzipped }
 }
 
 // Sorts names as people do, with visit-2 before visit-10.

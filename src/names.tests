@@ -22,6 +22,10 @@ test "dates, versions and dots aren't rotations" {
   expect slots([[path]]) == ["not a log"]
 }
 
+test "only a numbered file counts as a compressed log" {
+  expect slots([["a.log.2.gz", "a.3.log.gz", "a.log.gz"]]) == ["a.log 2", "a.log 3", "not a log"]
+}
+
 test "the count may start from 0" {
   expect slots([["m", "m.0"], ["m", "m.1"]]) == ["m 0", "m 2"]
   expect slots([["m.0", "m.1"]]) == ["m 0", "m 1"]
