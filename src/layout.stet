@@ -30,29 +30,52 @@ fn unpack(edit pool: Pool, packed: Span) -> Span? {
   pool.add(text)
 }
 
+// Returns a visit's files by log and age. `unpacked` saves unpacking one file for every visit.
+fn files_by_slot(
+  edit history: History,
+  naming: names.Naming,
+  visit: Int,
+  edit unpacked: Map<Span, Span?>,
+) -> Map<(Text, Int), List<LogFile>> {
+  var slots = Map<(Text, Int), List<LogFile>>()
+  for path, span in history.visits[visit].files {
+    names.Slot { log, age, is_gzipped } = naming.slot(path) else continue
+    if is_gzipped and not unpacked.has(span) { unpacked[span] = unpack(edit history.pool, span) }
+    text = if is_gzipped { unpacked[span] else continue } else { span }
+
+    // A live file with nothing in it yet would only make a piece of nothing.
+    if age == 0 and text.size == 0 { continue }
+    slots.get_or_insert((log, age), []).push(LogFile { visit, path, text, is_gzipped })
+  }
+
+  slots
+}
+
 fn log_files(edit history: History) -> Map<Text, LogFiles> {
   naming = history.naming()
   by_name = List
     .filled_by(history.visits.size, visit => visit)
     .sorted_by(visit => names.sort_key(history.visits[visit].name))
 
-  var logs = Map<Text, LogFiles>(), unpacked = Map<Span, Span?>()
-  for rank, visit in by_name {
-    for path, span in history.visits[visit].files {
-      slot = naming.slot(path) else continue
-      if slot.is_gzipped and not unpacked.has(span) {
-        unpacked[span] = unpack(edit history.pool, span)
+  var logs = Map<Text, LogFiles>(), unpacked = Map<Span, Span?>(), ranks = 0
+  for visit in by_name {
+    rank = ranks
+    ranks += 1
+    for (log, age), rivals in files_by_slot(edit history, naming, visit, edit unpacked) {
+      edit files = logs.get_or_insert(log, Map())
+      longest = rivals.max_by(file => file.text.size) else panic("a slot has a file")
+      text = history.pool.bytes(longest.text)
+      if rivals.all(file => text.starts_with(history.pool.bytes(file.text))) {
+        files[(rank, age)] = longest
+        continue
       }
 
-      text = if slot.is_gzipped { unpacked[span] else continue } else { span }
-
-      // A live file with nothing in it yet would only make a piece of nothing.
-      if slot.age == 0 and text.size == 0 { continue }
-
-      // If two names mean one age, as a.log.1 and a.1.log do, the longer file is the log's.
-      edit files = logs.get_or_insert(slot.log, Map())
-      if files.get((rank, slot.age)) is some(rival) and rival.text.size >= text.size { continue }
-      files[(rank, slot.age)] = LogFile { visit, path, text, is_gzipped: slot.is_gzipped }
+      // a.log.2 and a.log.2.gz differ, so one was left behind, and neither's number can be
+      // believed. Each is treated as a visit of its own, which only its contents can place.
+      for file in rivals {
+        files[(ranks, age)] = file
+        ranks += 1
+      }
     }
   }
 

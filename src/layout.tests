@@ -42,9 +42,15 @@ test "a gap's mark stands between the pieces, on a line of its own" {
   ])
 }
 
-test "of two files with one age, the shorter is stored apart" {
-  expect tree_of([("v", folder_with([("p.1.log", "x\n"), ("p.log.1", a)]))])
-    == Map.of_pairs([("logs/p.log/000001.log", a), ("other/v/p.1.log", "x\n")])
+test "of two copies with one age, the shorter is stored apart" {
+  expect tree_of([("v", folder_with([("p.1.log", "a 0\n"), ("p.log.1", a)]))])
+    == Map.of_pairs([("logs/p.log/000001.log", a), ("other/v/p.1.log", "a 0\n")])
+}
+
+test "two different files with one age are both in the log, and neither is given that place" {
+  files = folder_with([("p.log.2", a), ("p.1.log", "x\n"), ("p.log.1", "y\n"), ("p.log", b)])
+  (missing, unjoined) = (mark(:file_missing, "\n").utf8_lossy(), mark(:unjoined, "\n").utf8_lossy())
+  expect tree_of([("v", files)]).values() == [a, missing, b, unjoined, "x\n", unjoined, "y\n"]
 }
 
 test "a compressed generation is joined, and its own bytes are stored once" {
