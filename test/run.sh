@@ -33,3 +33,57 @@ expect_text err 'no such file or folder'
 
 expect_exit 0 "$PROGRAM" --help
 expect_text out usage
+
+# Odd names, binary bytes, empty things, hard links and gzip's own files all come back exactly.
+odd=visits/odd/v1
+mkdir -p "$odd/empty folder" "$odd/sub"
+seq 1 10 | gzip > "$odd/p.log.1.gz"
+seq 11 20 > "$odd/p.log"
+ln "$odd/p.log" "$odd/sub/same file"
+: > "$odd/.hidden"
+printf 'a\r\n\000\377' > "$odd/$(printf 'not\377utf8\n\033[2J.log')"
+printf 'long' > "$odd/$(printf '%0255d' 0)"
+cp -r "$odd" original
+expect_exit 0 "$PROGRAM" merge visits history
+[ ! -e "$odd" ]
+if grep -q "$(printf '\033')" out; then echo "an escape reached the terminal"; exit 1; fi
+expect_exit 0 "$PROGRAM" restore history odd v1 restored
+diff -r original restored
+seq 1 20 > expected
+cat history/odd/logs/p.log/* | cmp - expected
+
+# A piece that hasn't changed is linked into the new tree, and not written again.
+inode=$(stat -c %i history/u/logs/p.log/000001.log)
+mkdir visits/u/v3
+seq 21 40 > visits/u/v3/p.log
+
+# A visit that's still being copied is left for the next run.
+exec 3>> visits/u/v3/p.log
+expect_exit 1 "$PROGRAM" merge visits history
+expect_text err 'still being written'
+seq 41 50 >&3
+exec 3>&-
+expect_exit 0 "$PROGRAM" merge visits history
+seq 1 50 > expected
+cat history/u/logs/p.log/* | cmp - expected
+[ "$(stat -c %i history/u/logs/p.log/000001.log)" = "$inode" ]
+
+# Links aren't followed, a pipe isn't waited for, and a visit that has either is kept.
+mkdir -p outside visits/u/v4
+echo secret > outside/s.log
+seq 21 60 > visits/u/v4/p.log
+ln -s ../../../outside visits/u/v4/link
+ln -s ../../outside visits/u/v5
+mkfifo visits/u/v4/pipe.log
+expect_exit 1 "$PROGRAM" merge visits history
+expect_text out 'u/v4: merged, kept'
+expect_text err 'neither a file nor a folder'
+[ -f visits/u/v4/p.log ]
+[ -f outside/s.log ]
+[ ! -e history/u/logs/s.log ]
+rm visits/u/v4/link visits/u/v4/pipe.log
+expect_exit 0 "$PROGRAM" merge visits history
+expect_text out 'u/v4: already merged, removed'
+
+# A backup that holds the history's lock keeps a merge waiting.
+expect_exit 124 flock history timeout 1 "$PROGRAM" merge visits history
