@@ -99,6 +99,8 @@ test "hidden folders, and folders with no log, aren't visits" with scenarios {
 test "mistaken folders are refused" with scenarios {
   on_machine(() => {
     add_visit("v1", [a])
+    expect run_command("merge in/u h")
+      == trouble(1, "v1/p.log wasn't merged: it isn't in a visit folder")
     expect run_command("merge x h") == trouble(2, "\"x\": no such file or folder")
     expect run_command("merge in in/h")
       == trouble(2, "\"in/h\": the history has to be apart from the visits")

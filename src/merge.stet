@@ -58,6 +58,11 @@ fn merge_unit(archive: Archive, unit: Str, folder: io.Folder, keep: Bool, edit r
     fail Problem { path: folder.name, reason: "a history, and not a folder of visits" }
   }
 
+  // Otherwise a command that names one unit in place of them all would do nothing, and not say why.
+  if visits.loose_log(folder) is some(name) {
+    report.trouble("{unit}/{name} wasn't merged: it isn't in a visit folder")
+  }
+
   // A run that was killed may have removed a visit, and not synced that.
   if not keep { folder.sync() }
   if visits.folder_names(folder).is_empty() { return }
@@ -92,6 +97,15 @@ fn merge_unit(archive: Archive, unit: Str, folder: io.Folder, keep: Bool, edit r
 
 pub fn run(visits_path: Path, history_path: Path, keep: Bool, edit report: Report) {
   claim if keep { removal.remove_visit never called }
+  claim never uses files except [
+    files.read,
+    io.Folder.open_to_edit,
+    io.Folder.lock,
+    io.Folder.sync,
+    Archive.open_to_edit,
+    Archive.save,
+    removal.remove_visit,
+  ]
 
   if io.is_within(history_path, visits_path) or io.is_within(visits_path, history_path) {
     fail Problem {

@@ -16,6 +16,14 @@ pub fn folder_names(parent: io.Folder) -> List<Text> {
     .sorted_by(name => names.sort_key(name))
 }
 
+// Returns the name of a log that's directly in `unit`, where only visit folders belong.
+pub fn loose_log(unit: io.Folder) -> Text? {
+  files = unit.list().filter(entry => entry.stat.kind is :file).map(entry => entry.name)
+  var naming = names.Naming.new()
+  naming.learn(files)
+  files.first_where(name => naming.slot(name) is not none)
+}
+
 pub fn list(visit: io.Folder) -> Listing {
   var listing = Listing {}
   for entry in visit.walk(enter: _ => true) {
