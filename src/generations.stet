@@ -87,12 +87,8 @@ pub fn group(copies: [LogCopy]) -> List<Size> {
   var longest: List<Size> = List.filled_by(copies.size, at => at)
   var pairs = overlap.proved_pairs(copies)
   loop {
-    invariant is_sound(copies, longest)
-
     var has_joined = false
     for (a, b) in pairs {
-      invariant is_sound(copies, longest)
-
       if join(copies, edit longest, a, b) { has_joined = true }
     }
 

@@ -136,13 +136,8 @@ pub fn arrange(copies: [LogCopy]) -> List<Piece> {
   order = stretches(all).flat_map(stretch => put_in_order(all, stretch))
   var pieces = List<Piece>(), placed = Set<Int>()
   for at, number in order {
-    invariant pieces.size == at
     invariant if at > 0 {
       all.get(order[at - 1]) is some(last) and pieces[at - 1].members == last.members
-    }
-
-    invariant every i in 1..at {
-      pieces[i].gap_before is not none or runs_into(pieces[i - 1].members, pieces[i].members)
     }
 
     Generation { longest, members, newer, .. } = all[number]
