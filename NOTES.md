@@ -4,9 +4,9 @@
 The brief is silent on these. Each has the answer that the program takes today.
 
 - **How much overlap proves a join?** Four lines that are found nowhere else in that log. Nobody has
-  tried that number on a real unit's logs. Changing it loses nothing, since a unit's next merge works
-  the joins out again from all its visits. A banner of four lines that has only ever been seen at the
-  start of two copies does pass for proof, until a later visit shows it somewhere else.
+  tried that number on a real unit's logs. Changing it loses nothing, since a unit's next merge
+  works the joins out again from all its visits. A banner of four lines that has only ever been seen
+  at the start of two copies does pass for proof, until a later visit shows it somewhere else.
 - **What orders two stretches that don't overlap?** Their contents can't, and the unit's clock
   mustn't. So the visit folders' names do, and the gap's mark says so.
 - **Where does a unit's name come from?** From the folder that its visits are filed in. Nothing
@@ -27,7 +27,8 @@ The brief is silent on these. Each has the answer that the program takes today.
 - A file is a log if its name ends in .log, or if any visit has a numbered copy of it: NAME.2, or
   NAME.2.log, .txt or .csv, each with or without .gz. A number has up to three digits, and a higher
   one is older. If the unit has both NAME and NAME.0, then NAME.0 is the first rotated file.
-- A log's folder inside the visit isn't part of its name, unless a visit has that name in two folders.
+- A log's folder inside the visit isn't part of its name, unless a visit has that name in two
+  folders.
 - If a visit has two files with one number, such as a.log.2 and a.log.2.gz, and one is the start of
   the other, they count as one. If they differ, each is placed by its contents alone.
 - A rotated file is taken to be whole, unless some copy of it is longer. A .gz file that can't be
@@ -41,8 +42,10 @@ The brief is silent on these. Each has the answer that the program takes today.
   writing. Linux only reveals that last for a user's own files on a local disk, or to root.
 - A visit with a link, a pipe, a device or another disk mounted in it has its files merged, and is
   kept. Links are never followed, so a unit or a visit that's itself a link is passed over.
+- If a removal stops partway, what's left stays until the next merge. All that went can be restored.
 - A unit's own folder, and loose files in it, are never removed.
 - Restoring gives back names, bytes and empty folders, but not times, owners or permissions. It
   needs a new folder, and works as long as the index and that visit's own files are undamaged.
-- A unit whose history is damaged, or has a file that someone added, isn't merged until that's mended.
+- A unit whose history is damaged, or has a file that someone added, isn't merged until that's
+  mended.
 - Runs that share a folder wait for each other, by an flock on it. A backup can take the same lock.
