@@ -1,8 +1,17 @@
 // A made-up unit that remembers all it ever wrote, so the timeline can be compared with the truth.
+import random
 import ./copies { LogCopy }
 import ./timeline
 
-type Step = reading | complaints | rotation | visit | visit_that_misses_a_file
+type Step =
+  | reading
+  | complaints
+  | rotation
+  | power_cut   // The live file loses its last two lines.
+  | torn_write  // The power fails in the middle of a line.
+  | visit
+  | visit_during_a_write
+  | visit_that_misses_a_file
 
 const files_on_unit = 3
 
@@ -17,6 +26,23 @@ type Unit {
 
 fn Unit.write(edit self, text: Str) { @generations[@generations.size - 1].add(text) }
 
+fn Unit.lose_last_line(edit self) {
+  edit live = @generations[@generations.size - 1]
+  live.truncate(if live.trim_suffix("\n").bytes.find_last('\n') is some(at) { at + 1 } else { 0 })
+}
+
+// Copies the unit's files. The copy of age `cut` stops in the middle of its last line.
+fn Unit.visit(edit self, missed: Int? = none, cut: Int? = none) {
+  live = @generations.size - 1
+  for age in reverse 0..min(files_on_unit, @generations.size) {
+    text = @generations[live - age]
+    size = if age == cut { max(text.size - 2, 0) } else { text.size }
+    if age != missed { @collected.push((@live_at.size, age, text[..size])) }
+  }
+
+  @live_at.push(live)
+}
+
 fn Unit.take_step(edit self, step: Step) {
   match step {
     :reading => {
@@ -28,16 +54,14 @@ fn Unit.take_step(edit self, step: Step) {
       @generations.push("1970-01-01 log opened\nfirmware 2.1\n")
       for _ in 0..@opening_readings { @take_step(:reading) }
     }
-    :visit | :visit_that_misses_a_file => {
-      live = @generations.size - 1
-      for age in reverse 0..min(files_on_unit, @generations.size) {
-        if step is :visit or age != 1 {
-          @collected.push((@live_at.size, age, @generations[live - age]))
-        }
-      }
-
-      @live_at.push(live)
+    :power_cut => for _ in 0..2 { @lose_last_line() }
+    :torn_write => @write("read")
+    :visit => @visit()
+    :visit_during_a_write => {
+      @take_step(:reading)
+      @visit(cut: 0)
     }
+    :visit_that_misses_a_file => @visit(missed: 1)
   }
 }
 
@@ -56,8 +80,19 @@ fn Unit.copies(self) -> List<LogCopy> {
 
 fn Unit.generation_of(self, found: LogCopy) -> Int { @live_at[found.visit] - found.age }
 
-test "no join is wrong, no copy is dropped and no loss is unmarked" (steps: List<Step>) {
-  unit = unit_after(steps, 0)
+// Generated lists are short, and many a mistake takes several visits to show.
+fn long_life(seed: u64) -> List<Step> {
+  var rng = random.new(seed), steps = List<Step>()
+  for _ in 0..40 {
+    steps.push(Step.all[rng.below(Step.all.size)])
+    for _ in 0..rng.below(4) { steps.push(:reading) }
+  }
+
+  steps
+}
+
+// No join is wrong, no copy is dropped and no loss is unmarked.
+fn expect_true_history(unit: Unit) {
   pieces = timeline.arrange(unit.copies())
   expect pieces.sum(piece => piece.members.size) == unit.collected.size
 
@@ -75,13 +110,27 @@ test "no join is wrong, no copy is dropped and no loss is unmarked" (steps: List
   }
 }
 
+test "no join is wrong, no copy is dropped and no loss is unmarked" (steps: List<Step>) {
+  expect_true_history(unit_after(steps, 0))
+}
+
+test "the same holds over a long life" (seed: u64) {
+  expect_true_history(unit_after(long_life(seed), 0))
+}
+
+// Without these steps, every file is copied, and every copy is the start of what the unit kept.
+fn without_losses(steps: [Step]) -> List<Step> {
+  steps.map(step => match step {
+    :power_cut | :torn_write => Step.reading
+    :visit_that_misses_a_file => Step.visit
+    else => step
+  })
+}
+
 test "with enough overlap, the history is all that was collected, once and in order" (
   steps: List<Step>,
 ) {
-  unit = unit_after(
-    steps.map(step => if step is :visit_that_misses_a_file { Step.visit } else { step }),
-    4,
-  )
+  unit = unit_after(without_losses(steps), 4)
   var expected = Map<Int, Text>()
   for (visit, age, text) in unit.collected { expected[unit.live_at[visit] - age] = text }
 
