@@ -13,6 +13,8 @@ The brief is silent on these. Each has the answer that the program takes today.
   checks that a visit was filed under the right unit.
 - **Does a unit ever cut the start off a log?** The brief only has renaming, so two copies are only
   matched if they start alike.
+- **Does a unit ever rotate in the middle of a line?** It's taken not to, so a rotated file that
+  stops there has lost its end, and a gap is marked. A unit that does would get needless marks.
 
 ## Rules that must always hold
 1. A visit folder is removed only when every byte in it can be recovered from the history.
@@ -31,8 +33,9 @@ The brief is silent on these. Each has the answer that the program takes today.
   folders.
 - If a visit has two files with one number, such as a.log.2 and a.log.2.gz, and one is the start of
   the other, they count as one. If they differ, each is placed by its contents alone.
-- A rotated file is taken to be whole, unless some copy of it is longer. A .gz file that can't be
-  unpacked is stored under other/, and counts as missing from its log.
+- A rotated file is taken to be whole, unless some copy of it is longer or it stops in the middle of
+  a line. A .gz file that can't be unpacked is stored under other/, and counts as missing from its
+  log.
 - An empty live file makes no piece. An empty rotated file does.
 - No gap is marked before a log's first piece or after its last.
 - Copies that differ partway, as when a power cut lost the last lines, are both kept in full.

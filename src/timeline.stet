@@ -10,6 +10,7 @@ pub table Gap  | reason: Str {
   end_missing  | "the piece before was copied in use, and nobody collected its end"
   disagreement | "two visits have different contents for one file, so both are kept"
   disputed     | "the visits contradict each other about where the next piece belongs"
+  cut_short    | "the piece before stops in the middle of a line, so its end may be missing"
 }
 
 // One generation. `members` are its copies, and `longest` is one of them.
@@ -88,13 +89,16 @@ fn put_in_order(all: [Generation], stretch: [Int]) -> List<Int> {
 }
 
 // Nothing is missing between two generations if one visit has them under consecutive numbers, and
-// no copy of the older is longer than one that was made after the unit had finished with it.
+// the older has a copy that was made after the unit had finished with it, which doesn't stop in the
+// middle of a line, and which no other copy is longer than.
 spec fn runs_into(older: [LogCopy], newer: [LogCopy]) -> Bool {
   (any a in older {
     any b in newer { a.visit == b.visit and a.age == b.age + 1 }
   })
     and any a in older {
-      a.age > 0 and every b in older { b.text.size <= a.text.size }
+      a.age > 0
+        and (a.text.size == 0 or a.text[a.text.size - 1] == '\n')
+        and every b in older { b.text.size <= a.text.size }
     }
 }
 
@@ -102,8 +106,11 @@ fn were_seen_apart(older: [LogCopy], newer: [LogCopy], by: fn(Int) -> Bool) -> B
   older.any(a => newer.any(b => a.visit == b.visit and by(a.age - b.age)))
 }
 
-fn is_whole(members: [LogCopy]) -> Bool {
-  members.any(a => a.age > 0 and members.all(b => b.text.size <= a.text.size))
+// Returns why the end of a generation may be missing, or none if some visit copied all of it.
+fn gap_at_end(members: [LogCopy]) -> Gap? {
+  finished = members.filter(a => a.age > 0 and members.all(b => b.text.size <= a.text.size))
+  if finished.is_empty() { return :end_missing }
+  if finished.any(a => a.text.is_empty() or a.text.ends_with("\n")) { none } else { :cut_short }
 }
 
 fn share_a_neighbor(first: [Link], second: [Link]) -> Bool {
@@ -114,7 +121,7 @@ fn gap_between(first: Generation, second: Generation) -> Gap? {
   claim (result is none) == runs_into(first.members, second.members)
 
   if were_seen_apart(first.members, second.members, distance => distance == 1) {
-    if is_whole(first.members) { none } else { :end_missing }
+    gap_at_end(first.members)
   } else if were_seen_apart(first.members, second.members, distance => distance > 1) {
     :file_missing
   } else if share_a_neighbor(first.older, second.older)

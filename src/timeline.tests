@@ -46,6 +46,13 @@ test "a file that's longer in use than once rotated may have lost its end" {
   expect history([[a], [lines("a", 5), b]]) == [a, "end_missing", b]
 }
 
+test "a rotated file that stops in the middle of a line is a gap until some visit has the rest" {
+  cut = lines("a", 5) + "a"
+  expect history([[cut, b]]) == [cut, "cut_short", b]
+  expect history([[cut, b], [a, b, c]]) == [a, b, c]
+  expect history([["", b]]) == ["", b]
+}
+
 test "a live file that lost its last line in a power cut is kept both ways" {
   lost = lines("b", 5) + "lost\n"
   expect history([[a, lost], [a, b, c]]) == [a, lost, "disagreement", b, c]

@@ -12,6 +12,7 @@ type Step =
   | visit
   | visit_during_a_write
   | visit_that_misses_a_file
+  | visit_that_cuts_a_file
 
 const files_on_unit = 3
 
@@ -31,7 +32,8 @@ fn Unit.lose_last_line(edit self) {
   live.truncate(if live.trim_suffix("\n").bytes.find_last('\n') is some(at) { at + 1 } else { 0 })
 }
 
-// Copies the unit's files. The copy of age `cut` stops in the middle of its last line.
+// Copies the unit's files. The copy of age `cut` stops in the middle of its last line. It never
+// stops at the end of one, since no program could tell that from a shorter file.
 fn Unit.visit(edit self, missed: Int? = none, cut: Int? = none) {
   live = @generations.size - 1
   for age in reverse 0..min(files_on_unit, @generations.size) {
@@ -62,6 +64,7 @@ fn Unit.take_step(edit self, step: Step) {
       @visit(cut: 0)
     }
     :visit_that_misses_a_file => @visit(missed: 1)
+    :visit_that_cuts_a_file => @visit(cut: 1)
   }
 }
 
@@ -122,7 +125,7 @@ test "the same holds over a long life" (seed: u64) {
 fn without_losses(steps: [Step]) -> List<Step> {
   steps.map(step => match step {
     :power_cut | :torn_write => Step.reading
-    :visit_that_misses_a_file => Step.visit
+    :visit_that_misses_a_file | :visit_that_cuts_a_file => Step.visit
     else => step
   })
 }
