@@ -89,18 +89,25 @@ fn chains_of(copies: [LogCopy]) -> List<List<Int>> {
   chains
 }
 
+// Returns the text of a visit's rotated file, or an empty text if it has none of that age.
+fn rotated_text(copies: [LogCopy], visit: Int, age: Int) -> [u8] {
+  if age > 0 and find(copies, visit, age) is some(at) { copies[at].text } else { [] }
+}
+
 // Returns how much of a chain's text the unit is known to have written twice. Two copies are
-// different generations if one visit has both, or if the files before them disagree.
+// different generations if one visit has both, or if the rotated files beside them disagree. Live
+// files may disagree just because of a power cut.
 fn repeated_size(copies: [LogCopy], chain: [Int]) -> Size {
-  var visits = Set<Int>(), text_before: [u8] = []
+  var visits = Set<Int>(), text_before: [u8] = [], text_after: [u8] = []
   for at in chain {
     LogCopy { visit, age, text } = copies[at]
     if visits.has(visit) { return text.size }
     visits.add(visit)
 
-    older = copies[find(copies, visit, age + 1) else continue].text
-    if not agree(older, text_before) { return text.size }
+    (older, newer) = (rotated_text(copies, visit, age + 1), rotated_text(copies, visit, age - 1))
+    if not agree(older, text_before) or not agree(newer, text_after) { return text.size }
     if older.size > text_before.size { text_before = older }
+    if newer.size > text_after.size { text_after = newer }
   }
 
   0

@@ -34,6 +34,13 @@ test "files that come after different files are different" {
   expect pair_count([["p\n", lines("boot", 9)], ["p\n", lines("boot", 20)]]) == 1
 }
 
+test "files that come before different files are different, unless one of those is live" {
+  boot = lines("boot", 9)
+  expect pair_count([[boot, "p\n", "-"], [boot, "q\n", "-"]]) == 0
+  expect pair_count([[boot, "p\n", "-"], [boot, "p\n", "-"]]) == 1
+  expect pair_count([[boot, "p\n"], [boot, "q\n", "-"]]) == 1
+}
+
 test "a log with only two kinds of line is matched by their order" {
   var rng = random.new(1), text = ""
   for _ in 0..300 {

@@ -59,6 +59,11 @@ test "a live file that lost its last line in a power cut is kept both ways" {
   expect history([[a, b, c], [a, lost]]) == [a, lost, "disagreement", b, c]
 }
 
+test "readings that came again after a reset are kept twice, if the next files show that" {
+  again = lines("a", 6)
+  expect history([[a, b, "-"], [again, c, d]]) == [a, b, "unjoined", again, c, d]
+}
+
 test "visits that contradict each other about the order" {
   expect history([[a, b], [b, a]]) == [a, "disputed", b]
 }

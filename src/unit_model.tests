@@ -1,14 +1,17 @@
 // A made-up unit that remembers all it ever wrote, so the timeline can be compared with the truth.
 import random
 import ./copies { LogCopy }
+import ./evidence
 import ./timeline
 
 type Step =
   | reading
   | complaints
   | rotation
-  | power_cut   // The live file loses its last two lines.
-  | torn_write  // The power fails in the middle of a line.
+  | power_cut    // The live file loses its last two lines.
+  | torn_write   // The power fails in the middle of a line.
+  | clock_reset  // The same readings come again.
+  | reboot       // The same readings come again, at the start of a file.
   | visit
   | visit_during_a_write
   | visit_that_misses_a_file
@@ -58,6 +61,11 @@ fn Unit.take_step(edit self, step: Step) {
     }
     :power_cut => for _ in 0..2 { @lose_last_line() }
     :torn_write => @write("read")
+    :clock_reset => @readings = 0
+    :reboot => {
+      @take_step(:clock_reset)
+      @take_step(:rotation)
+    }
     :visit => @visit()
     :visit_during_a_write => {
       @take_step(:reading)
@@ -84,9 +92,9 @@ fn Unit.copies(self) -> List<LogCopy> {
 fn Unit.generation_of(self, found: LogCopy) -> Int { @live_at[found.visit] - found.age }
 
 // Generated lists are short, and many a mistake takes several visits to show.
-fn long_life(seed: u64) -> List<Step> {
+fn long_life(seed: u64, events: Int) -> List<Step> {
   var rng = random.new(seed), steps = List<Step>()
-  for _ in 0..40 {
+  for _ in 0..events {
     steps.push(Step.all[rng.below(Step.all.size)])
     for _ in 0..rng.below(4) { steps.push(:reading) }
   }
@@ -113,12 +121,32 @@ fn expect_true_history(unit: Unit) {
   }
 }
 
+fn without_resets(steps: [Step]) -> List<Step> {
+  steps.filter(step => step is not (:clock_reset | :reboot))
+}
+
 test "no join is wrong, no copy is dropped and no loss is unmarked" (steps: List<Step>) {
-  expect_true_history(unit_after(steps, 0))
+  expect_true_history(unit_after(without_resets(steps), 0))
 }
 
 test "the same holds over a long life" (seed: u64) {
-  expect_true_history(unit_after(long_life(seed), 0))
+  expect_true_history(unit_after(without_resets(long_life(seed, 40)), 0))
+}
+
+// Whether copies of two generations overlap just as copies of one would, and the files beside them
+// don't show otherwise. That passes for proof, as README.md admits.
+fn Unit.has_lookalikes(self) -> Bool {
+  all = @copies()
+  all.any(a => all.any(b => {
+    @generation_of(a) != @generation_of(b) and evidence.shows_one_generation(all, a, b)
+  }))
+}
+
+test "when readings recur, the history is true unless two generations can't be told apart" (
+  seed: u64,
+) {
+  unit = unit_after(long_life(seed, each(10, 20, 40)), 0)
+  if not unit.has_lookalikes() { expect_true_history(unit) }
 }
 
 // Without these steps, every file is copied, and every copy is the start of what the unit kept.
@@ -133,7 +161,7 @@ fn without_losses(steps: [Step]) -> List<Step> {
 test "with enough overlap, the history is all that was collected, once and in order" (
   steps: List<Step>,
 ) {
-  unit = unit_after(without_losses(steps), 4)
+  unit = unit_after(without_losses(without_resets(steps)), 4)
   var expected = Map<Int, Text>()
   for (visit, age, text) in unit.collected { expected[unit.live_at[visit] - age] = text }
 
