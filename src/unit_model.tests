@@ -149,6 +149,18 @@ test "when readings recur, the history is true unless two generations can't be t
   if not unit.has_lookalikes() { expect_true_history(unit) }
 }
 
+// After many resets, every reading is plainly repeated. After just one, it's hard to see.
+test "the same holds when a unit reboots once, and visits are few" (seed: u64) {
+  var rng = random.new(seed)
+  for _ in 0..50 {
+    (before, after) = (long_life(rng.next(), 5), long_life(rng.next(), 5))
+    rotations = List.filled(rng.below(3), Step.rotation)
+    life = without_resets(before) + rotations + [:visit, :reboot] + without_resets(after)
+    unit = unit_after(life + rotations + [:visit], 4)
+    if not unit.has_lookalikes() { expect_true_history(unit) }
+  }
+}
+
 // Without these steps, every file is copied, and every copy is the start of what the unit kept.
 fn without_losses(steps: [Step]) -> List<Step> {
   steps.map(step => match step {
