@@ -179,8 +179,9 @@ fn Layout.keeps(self, pool: Pool, receipt: Receipt, visit: Visit) -> Bool {
     })
 }
 
-// The history is only edited to add the marks and the unpacked texts to its pool.
-pub fn plan(edit history: History) -> Layout {
+// The history is only edited to add the marks and the unpacked texts to its pool. It holds no
+// file's times, and with no ports, nothing here can ask for one, or for the time of day.
+pub fn plan(edit history: History) -> Layout uses nothing {
   claim result.keeps_every_visit(history)
 
   var tree = Tree {}, logs = List<LogSummary>(), visits = List<Receipt>()

@@ -1,5 +1,6 @@
 // A made-up unit that remembers all it ever wrote, so the timeline can be compared with the truth.
 import random
+import time
 import ./copies { LogCopy }
 import ./evidence
 import ./timeline
@@ -22,6 +23,7 @@ const files_on_unit = 3
 // `generations` ends with the live file. For each visit, `live_at` has the one that was live.
 type Unit {
   opening_readings: Int,
+  tick: Duration,  // how far its clock moves between readings
   generations: List<Text> = [],
   readings: Int = 0,
   collected: List<(Int, Int, Text)> = [],
@@ -52,7 +54,8 @@ fn Unit.take_step(edit self, step: Step) {
   match step {
     :reading => {
       @readings += 1
-      @write("reading {@readings}\n")
+      now = Moment.from_seconds(1_500_000_000) + @tick * @readings
+      @write("{time.format(now)} reading {@readings}\n")
     }
     :complaints => @write("battery low\n".repeat(40))
     :rotation => {
@@ -76,8 +79,8 @@ fn Unit.take_step(edit self, step: Step) {
   }
 }
 
-fn unit_after(steps: [Step], opening_readings: Int) -> Unit {
-  var unit = Unit { opening_readings }
+fn unit_after(steps: [Step], opening_readings: Int, tick: Duration = 0s) -> Unit {
+  var unit = Unit { opening_readings, tick }
   unit.take_step(:rotation)
   for step in steps { unit.take_step(step) }
   unit
@@ -173,7 +176,8 @@ fn without_losses(steps: [Step]) -> List<Step> {
 test "with enough overlap, the history is all that was collected, once and in order" (
   steps: List<Step>,
 ) {
-  unit = unit_after(without_losses(without_resets(steps)), 4)
+  // The clock may run forward, stand still or run backward.
+  unit = unit_after(without_losses(without_resets(steps)), 4, each(24h, 0s, -24h))
   var expected = Map<Int, Text>()
   for (visit, age, text) in unit.collected { expected[unit.live_at[visit] - age] = text }
 

@@ -52,6 +52,23 @@ diff -r original restored
 seq 1 20 > expected
 cat history/odd/logs/p.log/* | cmp - expected
 
+# Times play no part. The lines' run backward, and so do those of the files and the folders.
+days_ago() { for day in $(seq "$1" "$2"); do date -u -d "2020-01-01 $day days ago" +%FT%TZ; done; }
+mkdir -p visits/late/v1 visits/late/v2 visits/late/v3
+days_ago 1 10 > visits/late/v1/p.log.1
+days_ago 11 15 > visits/late/v1/p.log
+days_ago 11 20 > visits/late/v2/p.log.1
+days_ago 21 30 > visits/late/v2/p.log
+days_ago 90 99 > visits/late/v3/p.log
+year=2100
+for path in v1/p.log.1 v1/p.log v1 v2/p.log.1 v2/p.log v2 v3/p.log v3; do
+  touch -d "$year-01-01" "visits/late/$path"
+  year=$((year - 20))
+done
+expect_exit 0 "$PROGRAM" merge visits history
+{ days_ago 1 30; cat history/late/logs/p.log/000004.gap; days_ago 90 99; } > expected
+cat history/late/logs/p.log/* | cmp - expected
+
 # A piece that hasn't changed is linked into the new tree, and not written again.
 inode=$(stat -c %i history/u/logs/p.log/000001.log)
 mkdir visits/u/v3
