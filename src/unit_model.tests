@@ -5,7 +5,7 @@ import ./copies { LogCopy }
 import ./evidence
 import ./timeline
 
-type Step =
+pub type Step =
   | reading
   | complaints
   | rotation
@@ -21,7 +21,7 @@ type Step =
 const files_on_unit = 3
 
 // `generations` ends with the live file. For each visit, `live_at` has the one that was live.
-type Unit {
+pub type Unit {
   opening_readings: Int,
   tick: Duration,  // how far its clock moves between readings
   generations: List<Text> = [],
@@ -79,14 +79,14 @@ fn Unit.take_step(edit self, step: Step) {
   }
 }
 
-fn unit_after(steps: [Step], opening_readings: Int, tick: Duration = 0s) -> Unit {
+pub fn unit_after(steps: [Step], opening_readings: Int, tick: Duration = 0s) -> Unit {
   var unit = Unit { opening_readings, tick }
   unit.take_step(:rotation)
   for step in steps { unit.take_step(step) }
   unit
 }
 
-fn Unit.copies(self) -> List<LogCopy> {
+pub fn Unit.copies(self) -> List<LogCopy> {
   var all = List<LogCopy>()
   for (visit, age, text) in @collected { all.push(LogCopy { visit, age, text: text.bytes }) }
   all
@@ -95,7 +95,7 @@ fn Unit.copies(self) -> List<LogCopy> {
 fn Unit.generation_of(self, found: LogCopy) -> Int { @live_at[found.visit] - found.age }
 
 // Generated lists are short, and many a mistake takes several visits to show.
-fn long_life(seed: u64, events: Int) -> List<Step> {
+pub fn long_life(seed: u64, events: Int) -> List<Step> {
   var rng = random.new(seed), steps = List<Step>()
   for _ in 0..events {
     steps.push(Step.all[rng.below(Step.all.size)])
@@ -106,7 +106,7 @@ fn long_life(seed: u64, events: Int) -> List<Step> {
 }
 
 // No join is wrong, no copy is dropped and no loss is unmarked.
-fn expect_true_history(unit: Unit) {
+pub fn expect_true_history(unit: Unit) {
   pieces = timeline.arrange(unit.copies())
   expect pieces.sum(piece => piece.members.size) == unit.collected.size
 
@@ -138,7 +138,7 @@ test "the same holds over a long life" (seed: u64) {
 
 // Whether copies of two generations overlap just as copies of one would, and the files beside them
 // don't show otherwise. That passes for proof, as README.md admits.
-fn Unit.has_lookalikes(self) -> Bool {
+pub fn Unit.has_lookalikes(self) -> Bool {
   all = @copies()
   all.any(a => all.any(b => {
     @generation_of(a) != @generation_of(b) and evidence.shows_one_generation(all, a, b)

@@ -69,6 +69,16 @@ expect_exit 0 "$PROGRAM" merge visits history
 { days_ago 1 30; cat history/late/logs/p.log/000004.gap; days_ago 90 99; } > expected
 cat history/late/logs/p.log/* | cmp - expected
 
+# Files that the unit really repeated are all kept, though a later merge links them to one.
+mkdir -p visits/same/v1
+for name in p.log.2 p.log.1 p.log; do seq 1 9 > "visits/same/v1/$name"; done
+expect_exit 0 "$PROGRAM" merge visits history
+mkdir visits/same/v2
+seq 1 9 > visits/same/v2/p.log
+expect_exit 0 "$PROGRAM" merge visits history
+{ seq 1 9; seq 1 9; seq 1 9; cat history/same/logs/p.log/000004.gap; seq 1 9; } > expected
+cat history/same/logs/p.log/* | cmp - expected
+
 # A piece that hasn't changed is linked into the new tree, and not written again.
 inode=$(stat -c %i history/u/logs/p.log/000001.log)
 mkdir visits/u/v3
