@@ -17,11 +17,77 @@ spec fn is_sound(copies: [LogCopy], longest: [Size]) -> Bool {
     }
 }
 
+// In the three functions below, `truth` stands for what really happened. It gives each copy the
+// number of the generation that it came from.
+
+// Whether `a` has a file next to it, and the visit of `b` has that generation just as far from `b`.
+spec fn have_one_place(copies: [LogCopy], truth: [Int], a: Int, b: Int) -> Bool {
+  require truth.size == copies.size, 0 <= a < copies.size, 0 <= b < copies.size
+
+  any x in 0..copies.size {
+    any y in 0..copies.size {
+      (x == a - 1 or x == a + 1)
+        and truth[x] == truth[y]
+        and copies[x].visit == copies[a].visit
+        and copies[y].visit == copies[b].visit
+        and copies[a].age - copies[x].age == copies[b].age - copies[y].age
+    }
+  }
+}
+
+// Whether the two kinds of evidence can be believed: enough overlap, and the same place with
+// contents that agree. It says nothing about any other two copies.
+spec fn bears_out_evidence(copies: [LogCopy], truth: [Int]) -> Bool {
+  truth.size == copies.size and every a in 0..copies.size {
+    every b in 0..copies.size {
+      (x, y) = (copies[a].text, copies[b].text)
+      if overlap.is_enough(copies, x, y)
+          or ((x.starts_with(y) or y.starts_with(x)) and have_one_place(copies, truth, a, b)) {
+        truth[a] == truth[b]
+      }
+    }
+  }
+}
+
+// No join is wrong unless the evidence is. So two copies that no evidence leads to stay apart, and
+// joins by place can't just vouch for each other.
+pub spec fn rests_on_evidence(copies: [LogCopy], longest: [Size]) -> Bool {
+  is_sound(copies, longest) and every truth: List<Int> {
+    if bears_out_evidence(copies, truth) {
+      every i in 0..copies.size { truth[longest[i]] == truth[i] }
+    }
+  }
+}
+
+// Whether the evidence makes these two one generation, provided that their contents agree.
+spec fn is_supported(copies: [LogCopy], a: Int, b: Int) -> Bool {
+  0 <= a < copies.size and 0 <= b < copies.size and every truth: List<Int> {
+    (x, y) = (copies[a].text, copies[b].text)
+    if bears_out_evidence(copies, truth) and (x.starts_with(y) or y.starts_with(x)) {
+      truth[a] == truth[b]
+    }
+  }
+}
+
+proof fn place_supports(copies: [LogCopy], longest: [Size], a: Int, b: Int, x: Int, y: Int) {
+  require rests_on_evidence(copies, longest), [a, b, x, y].all(at => 0 <= at < copies.size)
+  require (x - a).abs() == 1, longest[x] == longest[y]
+  require copies[x].visit == copies[a].visit, copies[y].visit == copies[b].visit
+  require copies[a].age - copies[x].age == copies[b].age - copies[y].age
+  claim is_supported(copies, a, b)
+
+  prove every truth: List<Int> {
+    if bears_out_evidence(copies, truth) {
+      truth[x] == truth[y] and have_one_place(copies, truth, a, b)
+    }
+  }
+}
+
 // Makes one generation of those that copies `a` and `b` are in, unless they can't be the same.
 // Returns whether that changed anything.
 fn join(copies: [LogCopy], edit longest: List<Size>, a: Size, b: Size) -> Bool {
-  proved require is_sound(copies, longest)
-  claim is_sound(copies, longest)
+  proved require rests_on_evidence(copies, longest), is_supported(copies, a, b)
+  claim rests_on_evidence(copies, longest)
 
   (first, second) = (longest[a], longest[b])
   if first == second { return false }
@@ -61,6 +127,9 @@ fn share_a_visit(copies: [LogCopy], longest: [Size], first: Size, second: Size) 
 // files at the same distance from it are the same too, even if those are too short or too
 // repetitive to show it. Returns such pairs that aren't joined yet.
 fn pairs_by_position(copies: [LogCopy], longest: [Size]) -> List<(Int, Int)> {
+  proved require rests_on_evidence(copies, longest)
+  claim every (a, b) in result { is_supported(copies, a, b) }
+
   generations = List.filled_by(copies.size, at => at).group_by(at => longest[at])
   var pairs = List<(Int, Int)>()
   for at, found in copies {
@@ -71,6 +140,8 @@ fn pairs_by_position(copies: [LogCopy], longest: [Size]) -> List<(Int, Int)> {
       for twin in generations[longest[beside]] {
         age = copies[twin].age + found.age - neighbor.age
         other = find(copies, copies[twin].visit, age) else continue
+        prove 0 <= twin < copies.size and longest[twin] == longest[beside]
+        proof place_supports(copies, longest, at, other, beside, twin)
         if longest[other] != longest[at] { pairs.push((at, other)) }
       }
     }
@@ -83,6 +154,7 @@ fn pairs_by_position(copies: [LogCopy], longest: [Size]) -> List<(Int, Int)> {
 pub fn group(copies: [LogCopy]) -> List<Size> {
   require is_in_order(copies)
   claim is_sound(copies, result)
+  claim rests_on_evidence(copies, result)
 
   var longest: List<Size> = List.filled_by(copies.size, at => at)
   var pairs = overlap.proved_pairs(copies)
