@@ -17,8 +17,8 @@ spec fn is_sound(copies: [LogCopy], longest: [Size]) -> Bool {
     }
 }
 
-// In the three functions below, `truth` stands for what really happened. It gives each copy the
-// number of the generation that it came from.
+// Below, `truth` stands for what really happened. It gives each copy the number of the generation
+// that it came from.
 
 // Whether `a` has a file next to it, and the visit of `b` has that generation just as far from `b`.
 spec fn have_one_place(copies: [LogCopy], truth: [Int], a: Int, b: Int) -> Bool {
@@ -37,7 +37,7 @@ spec fn have_one_place(copies: [LogCopy], truth: [Int], a: Int, b: Int) -> Bool 
 
 // Whether the two kinds of evidence can be believed: enough overlap, and the same place with
 // contents that agree. It says nothing about any other two copies.
-spec fn bears_out_evidence(copies: [LogCopy], truth: [Int]) -> Bool {
+pub spec fn bears_out_evidence(copies: [LogCopy], truth: [Int]) -> Bool {
   truth.size == copies.size and every a in 0..copies.size {
     every b in 0..copies.size {
       (x, y) = (copies[a].text, copies[b].text)

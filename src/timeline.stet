@@ -1,6 +1,8 @@
 // Puts a log's generations in order, and finds the gaps between them.
+part proofs/timeline
+
 import graph
-import ./copies { LogCopy, is_in_order }
+import ./copies { LogCopy, copies_differ, is_in_order }
 import ./generations
 
 // Why one piece can't be shown to run straight into the next.
@@ -22,9 +24,16 @@ data Link { to: Size, distance: Int }
 type Generation { longest: Size, members: List<LogCopy>, older: List<Link>, newer: List<Link> }
 
 // Lists the generations as the visits first saw them.
-fn linked_generations(copies: [LogCopy]) -> List<Generation> {
+fn linked_generations(copies: [LogCopy], grouping: [Size]) -> List<Generation> {
+  require grouping.size == copies.size
+  claim follows_grouping(result, copies, grouping, copies.size)
+
   var all = List<Generation>(), numbers = Map<Int, Size>(), previous: Size = 0
-  for at, longest in generations.group(copies) {
+  for at, longest in grouping {
+    invariant follows_grouping(all, copies, grouping, at)
+    invariant every number, generation in all { numbers.get(generation.longest) == number }
+    invariant every key, number in numbers { number < all.size and all[number].longest == key }
+
     number = numbers.get_or_insert(longest, all.size)
     if number == all.size {
       all.push(Generation { longest, members: [], older: [], newer: [] })
@@ -46,6 +55,10 @@ fn linked_generations(copies: [LogCopy]) -> List<Generation> {
 
 // Returns the sets of generations that links hold together, as the visits first saw them.
 fn stretches(all: [Generation]) -> List<List<Int>> {
+  claim every number in 0..all.size {
+    any stretch in result { stretch.has(number) }
+  }
+
   var sets = graph.UnionFind.new()
   for number, generation in all {
     for link in generation.newer { _ = sets.union(number, link.to) }
@@ -65,26 +78,38 @@ fn preference(all: [Generation], last: Int?, number: Int) -> (Int, Int, Int) {
   (rank, -distance_to_next, number)
 }
 
-// Orders a stretch so that every link points forward, as far as the links allow it.
-fn put_in_order(all: [Generation], stretch: [Int]) -> List<Int> {
-  var placed = Set<Int>(), last: Int? = none
-  var ready = stretch.filter(number => all[number].older.is_empty())
-  while placed.size < stretch.size {
-    // If nothing is ready, the links form a circle, which is cut at its earliest generation.
-    next = ready.min_by(number => preference(all, last, number))
-      else stretch.first_where(number => not placed.has(number))
-      else panic("fewer are placed than there are")
-    placed.add(next)
-    last = next
+// Adds a stretch to `placed` so that every link points forward, as far as the links allow it.
+fn place(all: [Generation], stretch: [Int], edit placed: Set<Int>) {
+  claim every number in stretch { placed.has(number) }
+  claim every number in old placed { placed.has(number) }
 
-    ready.retain(number => number != next)
-    for link in all[next].newer {
-      if not placed.has(link.to) and all[link.to].older.all(older => placed.has(older.to)) {
-        ready.push_unique(link.to)
+  var ready = stretch.filter(number => all[number].older.is_empty()), last: Int? = none
+  for earliest in stretch {
+    while not placed.has(earliest) {
+      // If nothing is ready, the links form a circle, which is cut at its earliest generation.
+      next = ready.min_by(number => preference(all, last, number)) else earliest
+      placed.add(next)
+      last = next
+
+      ready.retain(number => number != next)
+      for link in all[next].newer {
+        if not placed.has(link.to) and all[link.to].older.all(older => placed.has(older.to)) {
+          ready.push_unique(link.to)
+        }
       }
     }
   }
+}
 
+// Returns the generations' numbers, oldest first.
+fn put_in_order(all: [Generation]) -> List<Int> {
+  claim every number in 0..all.size { result.has(number) }
+  claim every j in 0..result.size {
+    every i in 0..j { result[i] != result[j] }
+  }
+
+  var placed = Set<Int>()
+  for stretch in stretches(all) { place(all, stretch, edit placed) }
   placed.keys()
 }
 
@@ -132,22 +157,71 @@ fn gap_between(first: Generation, second: Generation) -> Gap? {
   }
 }
 
+// A piece is one of its copies, and starts with each of the others.
+spec fn keeps_its_copies(copies: [LogCopy], longest: LogCopy, members: [LogCopy]) -> Bool {
+  members.has(longest)
+    and every found in members { copies.has(found) and longest.text.starts_with(found.text) }
+}
+
+// A piece never has two files of one visit, or copies that the evidence doesn't join.
+spec fn is_one_generation(copies: [LogCopy], members: [LogCopy]) -> Bool {
+  every j in 0..copies.size {
+    every i in 0..j {
+      if members.has(copies[i]) and members.has(copies[j]) {
+        copies[i].visit != copies[j].visit and every truth: List<Int> {
+          if generations.bears_out_evidence(copies, truth) { truth[i] == truth[j] }
+        }
+      }
+    }
+  }
+}
+
 // Returns the log's history, oldest piece first.
 pub fn arrange(copies: [LogCopy]) -> List<Piece> {
   require is_in_order(copies)
+
+  // Each copy is in exactly one piece.
+  claim every found in copies {
+    any piece in result { piece.members.has(found) }
+  }
+
+  claim every j in 0..result.size {
+    every i in 0..j {
+      every found in result[i].members { not result[j].members.has(found) }
+    }
+  }
+
+  claim every piece in result { keeps_its_copies(copies, piece.longest, piece.members) }
+  claim every piece in result { is_one_generation(copies, piece.members) }
+
+  // Wherever something may be missing between two pieces, there's a gap.
   claim every i in 1..result.size {
     result[i].gap_before is not none or runs_into(result[i - 1].members, result[i].members)
   }
 
-  all = linked_generations(copies)
-  order = stretches(all).flat_map(stretch => put_in_order(all, stretch))
+  grouping = generations.group(copies)
+  all = linked_generations(copies, grouping)
+  order = put_in_order(all)
+  proof copies_differ(copies)
+  prove every generation in all {
+    every i in 0..copies.size {
+      generation.members.has(copies[i]) == (grouping[i] == generation.longest)
+    }
+  }
+
   var pieces = List<Piece>(), placed = Set<Int>()
   for at, number in order {
-    invariant if at > 0 {
-      all.get(order[at - 1]) is some(last) and pieces[at - 1].members == last.members
+    invariant pieces.size == at and every i in 0..at {
+      all.get(order[i]) is some(generation)
+        and pieces[i].members == generation.members
+        and copies.get(generation.longest) == pieces[i].longest
     }
 
+    invariant every piece in pieces { keeps_its_copies(copies, piece.longest, piece.members) }
+    invariant every piece in pieces { is_one_generation(copies, piece.members) }
+
     Generation { longest, members, newer, .. } = all[number]
+    proof makes_a_piece(all, copies, grouping, number)
     gap_before: Gap? = if at == 0 {
       none
     } else if newer.any(link => placed.has(link.to)) {
