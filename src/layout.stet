@@ -6,6 +6,8 @@
 //
 // It's worked out afresh from all the visits each time, so a late visit can close a gap, or show
 // that a join was wrong.
+part proofs/layout
+
 import gzip
 import ./copies { LogCopy }
 import ./history { History, Visit }
@@ -85,24 +87,87 @@ fn log_files(edit history: History) -> Map<Text, LogFiles> {
 // A timeline's piece, in terms of the files that it came from.
 data Piece { text: Span, files: List<LogFile>, gap_before: Gap? }
 
-fn pieces_of(pool: Pool, files: LogFiles) -> List<Piece> {
+// Returns a copy for each of the files, and no others.
+fn copies_in(pool: Pool, files: LogFiles) -> List<LogCopy> {
+  claim every (visit, age), _ in files {
+    any found in result { found.visit == visit and found.age == age }
+  }
+
+  claim every found in result {
+    files.get((found.visit, found.age)) is some(file)
+      and pool.has(file.text)
+      and pool.bytes(file.text) == found.text
+  }
+
   var all = List<LogCopy>()
   for (visit, age), file in files {
     all.push(LogCopy { visit, age, text: pool.bytes(file.text) })
   }
 
   all.sort_by(found => (found.visit, -found.age))
+  all
+}
 
-  timeline.arrange(all).map(piece => Piece {
+fn pieces_of(pool: Pool, files: LogFiles) -> List<Piece> {
+  // These are the timeline's pieces and gaps.
+  spec arranged = timeline.arrange(copies_in(pool, files))
+  claim result.size == arranged.size and every i, piece in result {
+    piece.gap_before == arranged[i].gap_before
+      and pool.has(piece.text)
+      and pool.bytes(piece.text) == arranged[i].longest.text
+  }
+
+  timeline.arrange(copies_in(pool, files)).map(piece => Piece {
     text: files[(piece.longest.visit, piece.longest.age)].text,
     files: piece.members.map(member => files[(member.visit, member.age)]),
     gap_before: piece.gap_before,
   })
 }
 
+spec fn is_mark(text: [u8], gap: Gap) -> Bool { text.ends_with("--- GAP: {gap.reason} ---\n") }
+
 // The mark is a line of its own when a log's files are printed one after another.
 fn mark(gap: Gap, text_before: [u8]) -> List<u8> {
+  claim is_mark(result, gap)
+
   concat([if text_before.ends_with("\n") { "" } else { "\n" }, "--- GAP: {gap.reason} ---\n"])
+}
+
+// How many files the first `count` pieces take up, with their gaps.
+spec fn files_for(pieces: [Piece], count: Int) -> Int {
+  require 0 <= count <= pieces.size
+
+  count + pieces[..count].count(piece => piece.gap_before is not none)
+}
+
+spec fn is_numbered(path: Str, log: Str, number: Int, extension: Str) -> Bool {
+  path == "logs/{log}/" + zero_padded(number, 6) + ".{extension}"
+}
+
+// Whether a piece is the file with this number, and its gap is marked by the file before.
+spec fn shows_piece(
+  files: Map<Text, Span>,
+  pool: Pool,
+  log: Str,
+  number: Int,
+  piece: Piece,
+) -> Bool {
+  (any path, span in files { is_numbered(path, log, number, "log") and span == piece.text })
+    and if piece.gap_before is some(gap) {
+      any path, span in files {
+        is_numbered(path, log, number - 1, "gap")
+          and pool.has(span)
+          and is_mark(pool.bytes(span), gap)
+      }
+    }
+}
+
+// Whether a log's pieces and gaps are all among the files, numbered in order from 1.
+spec fn shows_log(files: Map<Text, Span>, pool: Pool, log: Str, pieces: [Piece]) -> Bool {
+  opaque
+  every at, piece in pieces {
+    shows_piece(files, pool, log, files_for(pieces, at + 1), piece)
+  }
 }
 
 type Tree {
@@ -111,22 +176,36 @@ type Tree {
   other_paths: Map<Text, Text> = Map(),         // by checksum
 }
 
-fn numbered_path(log: LogSummary, extension: Str) -> Text {
-  "logs/{log.name}/{(log.pieces + log.gaps.size + 1).zero_pad(6)}.{extension}"
+// Returns the new file's path.
+fn Tree.add_numbered(edit self, log: Str, number: Int, extension: Str, text: Span) -> Text {
+  claim is_numbered(result, log, number, extension) and @files.get(result) == text
+  claim has_all(@files, old @files)
+
+  path = "logs/{log}/{number.zero_pad(6)}.{extension}"
+  if @files.put(path, text) is not none { panic("two files of the history have one name") }
+  path
 }
 
 fn Tree.add_log(edit self, edit pool: Pool, name: Str, pieces: [Piece]) -> LogSummary {
-  var log = LogSummary { name }
+  claim shows_log(@files, pool, name, pieces)
+  claim has_all(@files, old @files) and pool.extends(old pool)
+
+  var log = LogSummary { name }, number = 0
   for at, piece in pieces {
-    if piece.gap_before is some(gap) {
-      mark_path = numbered_path(log, "gap")
-      text = mark(gap, pool.bytes(pieces[at - 1].text))
-      @files[mark_path] = pool.add(text)
-      log.gaps[mark_path] = gap
+    invariant number == files_for(pieces, at)
+    invariant has_all(@files, old @files) and pool.extends(old pool)
+    invariant every i in 0..at {
+      shows_piece(@files, pool, name, files_for(pieces, i + 1), pieces[i])
     }
 
-    path = numbered_path(log, "log")
-    @files[path] = piece.text
+    if piece.gap_before is some(gap) {
+      number += 1
+      text = pool.add(mark(gap, pool.bytes(pieces[at - 1].text)))
+      log.gaps[@add_numbered(name, number, "gap", text)] = gap
+    }
+
+    number += 1
+    path = @add_numbered(name, number, "log", piece.text)
     for file in piece.files {
       // Packing the text again might not give the same bytes, so a packed file is stored too.
       if not file.is_gzipped { @piece_paths[(file.visit, file.path)] = path }
@@ -139,8 +218,38 @@ fn Tree.add_log(edit self, edit pool: Pool, name: Str, pieces: [Piece]) -> LogSu
   log
 }
 
+fn Tree.add_logs(
+  edit self,
+  edit pool: Pool,
+  files_by_log: Map<Text, LogFiles>,
+) -> List<LogSummary> {
+  claim pool.extends(old pool)
+  claim every name, files in files_by_log {
+    shows_log(@files, pool, name, pieces_of(old pool, files))
+  }
+
+  sorted_names = files_by_log.keys().sorted()
+  timelines = sorted_names.map(name => pieces_of(pool, files_by_log[name]))
+  var logs = List<LogSummary>()
+  for at, name in sorted_names {
+    invariant pool.extends(old pool)
+    invariant every i in 0..at { shows_log(@files, pool, sorted_names[i], timelines[i]) }
+
+    spec files_before = @files
+    spec pool_before = pool
+    logs.push(@add_log(edit pool, name, timelines[at]))
+    prove every i in 0..at { shows_log(@files, pool, sorted_names[i], timelines[i]) } by {
+      still_shown(files_before, pool_before, @files, pool, sorted_names[i], timelines[i])
+    }
+  }
+
+  logs
+}
+
 // Finds a source for each of a visit's files, and stores those that no piece holds.
 fn Tree.add_visit(edit self, pool: Pool, position: Int, visit: Visit) -> Receipt {
+  claim has_all(@files, old @files)
+
   var files = Map<Text, Source?>()
   for path, span in visit.files {
     bytes = pool.bytes(span)
@@ -184,15 +293,35 @@ fn Layout.keeps(self, pool: Pool, receipt: Receipt, visit: Visit) -> Bool {
 pub fn plan(edit history: History) -> Layout uses nothing {
   claim result.keeps_every_visit(history)
 
-  var tree = Tree {}, logs = List<LogSummary>(), visits = List<Receipt>()
-  files_by_log = log_files(edit history)
-  for name in files_by_log.keys().sorted() {
-    pieces = pieces_of(history.pool, files_by_log[name])
-    logs.push(tree.add_log(edit history.pool, name, pieces))
+  // Every piece of every log is a file, and so is every gap.
+  claim any log_files(unpacked) returned files_by_log {
+    history.pool.extends(unpacked.pool) and every name, files in files_by_log {
+      shows_log(result.files, history.pool, name, pieces_of(unpacked.pool, files))
+    }
   }
 
+  var tree = Tree {}, visits = List<Receipt>()
+  files_by_log = log_files(edit history)
+  spec pool_before = history.pool
+  logs = tree.add_logs(edit history.pool, files_by_log)
+  spec files_before = tree.files
   for position, visit in history.visits {
+    invariant has_all(tree.files, files_before)
+
     visits.push(tree.add_visit(history.pool, position, visit))
+  }
+
+  prove every name, files in files_by_log {
+    shows_log(tree.files, history.pool, name, pieces_of(pool_before, files))
+  } by {
+    still_shown(
+      files_before,
+      history.pool,
+      tree.files,
+      history.pool,
+      name,
+      pieces_of(pool_before, files),
+    )
   }
 
   var checksums = Map<Text, Text>()

@@ -19,12 +19,17 @@ pub fn Pool.bytes(self, span: Span) -> [u8] {
   @texts[span.text][..span.size]
 }
 
+// Whether every span of an earlier pool still reads as it did.
+pub spec fn Pool.extends(self, earlier: Pool) -> Bool {
+  every span: Span {
+    if earlier.has(span) { @has(span) and @bytes(span) == earlier.bytes(span) }
+  }
+}
+
 pub fn Pool.add(edit self, take bytes: List<u8>) -> Span {
   // The bytes read back, and so do all that were added before.
   claim @has(result) and @bytes(result) == old bytes
-  claim every span: Span {
-    if (old self).has(span) { @has(span) and @bytes(span) == (old self).bytes(span) }
-  }
+  claim @extends(old self)
 
   size = bytes.size
   at = @order.partition_point(text => @texts[text] < bytes)

@@ -1,0 +1,21 @@
+// Shows that a log stays in a tree as the tree grows.
+part of layout
+
+spec fn has_all(files: Map<Text, Span>, earlier: Map<Text, Span>) -> Bool {
+  every path, span in earlier { files.get(path) == span }
+}
+
+proof fn still_shown(
+  files: Map<Text, Span>,
+  pool: Pool,
+  more_files: Map<Text, Span>,
+  later_pool: Pool,
+  log: Str,
+  pieces: [Piece],
+) {
+  require shows_log(files, pool, log, pieces), has_all(more_files, files), later_pool.extends(pool)
+  claim shows_log(more_files, later_pool, log, pieces)
+
+  unfold shows_log(files, pool, log, pieces)
+  unfold shows_log(more_files, later_pool, log, pieces)
+}
