@@ -76,6 +76,9 @@ fn Archive.put_in_place(self, unit: Str) {
 
 // Makes `layout` the unit's history, durably. `present` is the index of the tree that it replaces.
 pub fn Archive.save(self, unit: Str, present: read Index?, pool: Pool, layout: Layout) {
+  // If the last unit's cleanup failed, what's left of its old tree mustn't become part of this one.
+  if @root.exists(draft) { @settle() }
+
   {
     write_draft(@root, draft, unit, present, pool, layout)
     @put_in_place(unit)

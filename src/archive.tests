@@ -55,6 +55,16 @@ test "a power cut at any point of a save keeps the earlier visits" {
   expect io.list_names("h") == ["u"]
 }
 
+test "what another unit's failed cleanup left doesn't become part of a history" {
+  archive = Archive.open_to_edit("h")
+  Fs.write_file("h/{draft}/logs/p.log/000007.log", "another unit's\n")
+  var history = History {}
+  _ = history.admit("v1", first())
+  planned = layout.plan(edit history)
+  archive.save("u", none, history.pool, planned)
+  expect io.list_names("h/u/logs/p.log") == ["000001.log", "000002.log"]
+}
+
 test "a history that was changed, or has a stranger's file in it, isn't built on" {
   add_visit("v1", first())
   path = each("h/u/logs/p.log/000001.log", "h/u/index.json", "h/u/index.sha256", "h/u/notes.txt")

@@ -1,6 +1,6 @@
 // Runs the real main while the power, the disk and other people get in its way.
 import server/scenarios {
-  check_concurrent, main_host, power_loss, read_file, run_command, write_file,
+  CommandResult, check_concurrent, main_host, power_loss, read_file, run_command, write_file,
 }
 import ./main
 import ./samples { lines }
@@ -76,6 +76,30 @@ test "whatever fails, no visit is lost, and the next merge finishes the work" wi
 test "a power cut after a failed merge and its retry loses nothing" with scenarios {
   set_time_limit(300s)
   with_two_visits_waiting(() => {
+    _ = simulate(() => run_command("merge in h"))
+    expect run_command("merge in h").exit_code == 0
+    power_loss()
+    expect_nothing_lost("out")
+  })
+}
+
+test "whatever fails for one unit, none of its files end up in the next one's history"
+    with scenarios {
+  set_time_limit(300s)
+  with_two_visits_waiting(() => {
+    write_file("in/w/v1/w.log", a)
+    _ = simulate(() => run_command("merge in h"))
+    expect run_command("merge in h").exit_code == 0
+    expect run_command("status h") == CommandResult {
+      stdout: finished + "w/v1: 1 file\nw: w.log has 1 piece, 36 bytes and 0 gaps\n",
+    }
+  })
+}
+
+test "whatever fails in the very first merge, no visit is lost" with scenarios {
+  set_time_limit(300s)
+  scenarios.run(main.main, autostart: false, () => {
+    for visit in ["v1", "v2", "v3"] { copy_in(visit) }
     _ = simulate(() => run_command("merge in h"))
     expect run_command("merge in h").exit_code == 0
     power_loss()
