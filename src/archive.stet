@@ -51,8 +51,39 @@ pub fn Archive.unit_names(self) -> List<Text> {
   units.keys().sorted_by(name => names.sort_key(name))
 }
 
+spec fn is_in_place(unit: Str) -> Bool {
+  io.Folder.exists(path: unit) returned true or io.Folder.rename_new(to: unit) returned _
+}
+
 // Cleans up after a save, whether or not it finished. Every unit's tree is then in place, durably.
 fn Archive.settle(self) {
+  // It only removes leftovers, and only once every tree that was set aside has one in its place,
+  // and the history's folder has been synced since.
+  claim before io.Folder.remove_tree(_, path, _) {
+    (path == draft or path == aside)
+      and (any io.Folder.sync(folder, synced) returned _ {
+        folder.name == @root.name and synced == ""
+      })
+      and last Archive.names_set_aside returned units
+      and every unit in units { is_in_place(unit) }
+  }
+
+  claim before io.Folder.rename_new(_, from, to, _, _) {
+    from == "{aside}/{to}" and io.Folder.sync never called
+  }
+
+  claim if succeeds {
+    io.Folder.exists(path: draft) returned false or io.Folder.remove_tree(path: draft) returned _
+  }
+
+  claim if succeeds { io.Folder.sync returned _ }
+  claim never uses files except [
+    files.read,
+    io.Folder.rename_new,
+    io.Folder.sync,
+    io.Folder.remove_tree,
+  ]
+
   for unit in @names_set_aside() {
     if not @root.exists(unit) { @root.rename_new("{aside}/{unit}", unit) }
   }
@@ -65,6 +96,23 @@ fn Archive.settle(self) {
 }
 
 fn Archive.put_in_place(self, unit: Str) {
+  // The old tree only moves to where `settle` looks for it, and the draft takes its name.
+  claim before io.Folder.swap(_, from, to, durable) { from == draft and to == unit and durable }
+  claim before io.Folder.rename_new(_, from, to, durable, _) {
+    durable and ((from == unit and to == "{aside}/{unit}") or (from == draft and to == unit))
+  }
+
+  claim if succeeds {
+    io.Folder.swap returned true or io.Folder.rename_new(from: draft) returned _
+  }
+
+  claim never uses files except [
+    files.read,
+    io.Folder.swap,
+    io.Folder.make_folders,
+    io.Folder.rename_new,
+  ]
+
   if @root.exists(unit) {
     if @root.swap(draft, unit) { return }
     @root.make_folders(aside)
@@ -76,6 +124,26 @@ fn Archive.put_in_place(self, unit: Str) {
 
 // Makes `layout` the unit's history, durably. `present` is the index of the tree that it replaces.
 pub fn Archive.save(self, unit: Str, present: read Index?, pool: Pool, layout: Layout) {
+  // The new tree starts from nothing, and is whole and synced before the old one is touched.
+  claim before write_draft(_, path, _, _, _, _) {
+    path == draft and (io.Folder.exists(path: draft) returned false or Archive.settle returned _)
+  }
+
+  claim before Archive.put_in_place(_, name) {
+    name == unit
+      and last write_draft(root, _, _, _, bytes, written) returned _
+      and root.name == @root.name
+      and identical(bytes, pool)
+      and identical(written, layout)
+      and after write_draft returned _ { Archive.settle never called }
+  }
+
+  claim if succeeds {
+    Archive.put_in_place returned _ and Archive.settle never failed
+  }
+
+  claim never uses files except [files.read, write_draft, Archive.put_in_place, Archive.settle]
+
   // If the last unit's cleanup failed, what's left of its old tree mustn't become part of this one.
   if @root.exists(draft) { @settle() }
 

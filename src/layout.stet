@@ -267,6 +267,23 @@ fn Tree.add_visit(edit self, pool: Pool, position: Int, visit: Visit) -> Receipt
   Receipt { name: visit.name, folder_name: visit.folder_name, folders: visit.folders, files }
 }
 
+fn checksums_of(files: Map<Text, Span>, pool: Pool) -> Map<Text, Text> {
+  claim every path, span in files {
+    pool.has(span) and result.get(path) == checksum(pool.bytes(span))
+  }
+
+  var checksums = Map<Text, Text>()
+  for path, span in files {
+    invariant every done, text in files {
+      _rest.has(done) or (pool.has(text) and checksums.get(done) == checksum(pool.bytes(text)))
+    }
+
+    checksums[path] = checksum(pool.bytes(span))
+  }
+
+  checksums
+}
+
 fn Layout.gives(self, pool: Pool, source: Source?, bytes: [u8]) -> Bool {
   Source { start_of, size } = source else return bytes.is_empty()
   @files.get(start_of) is some(span) and pool.bytes(span).slice(0, size) == bytes
@@ -292,6 +309,9 @@ fn Layout.keeps(self, pool: Pool, receipt: Receipt, visit: Visit) -> Bool {
 // file's times, and with no ports, nothing here can ask for one, or for the time of day.
 pub fn plan(edit history: History) -> Layout uses nothing {
   claim result.keeps_every_visit(history)
+
+  // A save links to an old file that has the same checksum, so these have to be right.
+  claim identical(result.index.checksums, checksums_of(result.files, history.pool))
 
   // Every piece of every log is a file, and so is every gap.
   claim any log_files(unpacked) returned files_by_log {
@@ -324,8 +344,7 @@ pub fn plan(edit history: History) -> Layout uses nothing {
     )
   }
 
-  var checksums = Map<Text, Text>()
-  for path, span in tree.files { checksums[path] = checksum(history.pool.bytes(span)) }
+  checksums = checksums_of(tree.files, history.pool)
 
   // Most of these visits' folders are long gone, so a mistake here couldn't be undone.
   layout = Layout { files: tree.files, index: Index { logs, checksums, visits } }
