@@ -18,6 +18,14 @@ pub type Archive { root: io.Folder, lock: io.Lock }
 
 // Waits until no other run is using the history.
 pub fn Archive.open_to_edit(path: Path) -> Archive {
+  claim if succeeds { Archive.settle returned _ }
+  claim never uses files except [
+    io.make_folders,
+    io.Folder.open_to_edit,
+    io.Folder.lock,
+    Archive.settle,
+  ]
+
   io.make_folders(path)
   root = io.Folder.open_to_edit(path)
   lock = root.lock()

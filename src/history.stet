@@ -11,6 +11,11 @@ pub data Visit { name: Text, folder_name: Text, folders: Set<Text>, files: Map<T
 // The visits are in the order in which they were merged.
 pub data History { pool: Pool = Pool.new(), visits: List<Visit> = [] }
 
+// Whether it still has every visit of an earlier history, with the same bytes.
+pub spec fn History.extends(self, earlier: History) -> Bool {
+  earlier.visits.is_prefix_of(@visits) and @pool.extends(earlier.pool)
+}
+
 pub data Admission { name: Text, is_new: Bool }
 
 fn History.holds(self, visit: Visit, contents: Contents) -> Bool {
@@ -32,6 +37,11 @@ fn History.free_name(self, folder_name: Str) -> Text {
 // Records a visit, unless an earlier one of that name had all of this. Such a folder has been kept,
 // or copied in twice, or is what an interrupted removal left.
 pub fn History.admit(edit self, folder_name: Str, take contents: Contents) -> Admission {
+  claim @extends(old self)
+  claim if result.is_new {
+    every visit in old @visits { visit.name != result.name }
+  }
+
   for visit in @visits {
     if visit.folder_name == folder_name and @holds(visit, contents) {
       return Admission { name: visit.name, is_new: false }

@@ -39,6 +39,8 @@ fn files_by_slot(
   visit: Int,
   edit unpacked: Map<Span, Span?>,
 ) -> Map<(Text, Int), List<LogFile>> {
+  claim history.extends(old history)
+
   var slots = Map<(Text, Int), List<LogFile>>()
   for path, span in history.visits[visit].files {
     names.Slot { log, age, is_gzipped } = naming.slot(path) else continue
@@ -54,6 +56,8 @@ fn files_by_slot(
 }
 
 fn log_files(edit history: History) -> Map<Text, LogFiles> {
+  claim history.extends(old history)
+
   naming = history.naming()
   by_name = List
     .filled_by(history.visits.size, visit => visit)
@@ -298,6 +302,7 @@ pub fn Layout.keeps_every_visit(self, history: History) -> Bool {
 
 fn Layout.keeps(self, pool: Pool, receipt: Receipt, visit: Visit) -> Bool {
   receipt.name == visit.name
+    and receipt.folder_name == visit.folder_name
     and receipt.folders == visit.folders
     and receipt.files.size == visit.files.size
     and visit.files.all((path, span) => {
@@ -308,7 +313,7 @@ fn Layout.keeps(self, pool: Pool, receipt: Receipt, visit: Visit) -> Bool {
 // The history is only edited to add the marks and the unpacked texts to its pool. It holds no
 // file's times, and with no ports, nothing here can ask for one, or for the time of day.
 pub fn plan(edit history: History) -> Layout uses nothing {
-  claim result.keeps_every_visit(history)
+  claim history.extends(old history) and result.keeps_every_visit(history)
 
   // A save links to an old file that has the same checksum, so these have to be right.
   claim identical(result.index.checksums, checksums_of(result.files, history.pool))

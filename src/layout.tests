@@ -80,11 +80,14 @@ test "a compressed file that can't be unpacked is stored, and leaves a gap" {
 test "the check notices a lost visit, a lost file and a changed one" {
   var history = history_of([("v", folder_with([("p.log.1", a), ("p.log", b)]))])
   var layout = plan(edit history)
-  match each(0..5) {
+  match each(0..8) {
     0 => layout.index.visits.clear()
     1 => _ = layout.files.swap_remove("logs/p.log/000001.log")
     2 => layout.files["logs/p.log/000001.log"] = layout.files["logs/p.log/000002.log"]
     3 => layout.index.visits[0].files["p.log"] = none
+    4 => layout.index.visits[0].name = "w"
+    5 => layout.index.visits[0].folder_name = "w"
+    6 => layout.index.visits[0].folders.add("extra")
     else => layout.index.visits[0].files["p.log"] = Source {
       start_of: "logs/p.log/000002.log",
       size: 1,

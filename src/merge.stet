@@ -16,6 +16,8 @@ fn admit_visits(
   edit history: History,
   edit report: Report,
 ) -> Map<Text, Admission> {
+  claim history.extends(old history)
+
   var listings = Map<Text, Listing>(), naming = history.naming()
   for name in visits.folder_names(folder) {
     listing = visits.list(folder.subfolder(name)) catch e {
@@ -54,6 +56,30 @@ fn describe(folder_name: Str, admission: Admission) -> Text {
 }
 
 fn merge_unit(archive: Archive, unit: Str, folder: io.Folder, keep: Bool, edit report: Report) {
+  // A tree is only replaced after it has been loaded, by one that gives back all of its visits.
+  claim before Archive.save(_, name, _, pool, tree) {
+    name == unit and any layout.plan(merged) returned planned {
+      identical(planned, tree)
+        and identical(merged.pool, pool)
+        and tree.keeps_every_visit(merged)
+        and (Archive.unit(name: unit) returned none
+          or any Archive.unit(_, asked) returned some(present) {
+            asked == unit
+              and any Saved.load(loaded) returned earlier {
+                identical(loaded.index, present.index) and merged.extends(earlier)
+              }
+          })
+    }
+  }
+
+  // No visit is removed until the plan has been saved, unless it's what was there already.
+  claim before removal.remove_visit(_, _, _, _) {
+    Archive.save returned _
+      or (Archive.save never called
+        and last layout.plan returned planned
+        and any Archive.unit returned some(present) { present.index == planned.index })
+  }
+
   if saved.is_history(folder) {
     fail Problem { path: folder.name, reason: "a history, and not a folder of visits" }
   }
@@ -97,6 +123,8 @@ fn merge_unit(archive: Archive, unit: Str, folder: io.Folder, keep: Bool, edit r
 
 pub fn run(visits_path: Path, history_path: Path, keep: Bool, edit report: Report) {
   claim if keep { removal.remove_visit never called }
+  claim never uses Archive.save except [merge_unit]
+  claim never uses removal.remove_visit except [merge_unit]
   claim never uses files except [
     files.read,
     io.Folder.open_to_edit,

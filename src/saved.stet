@@ -59,9 +59,24 @@ pub fn Saved.recover(self, visit: Str) -> Contents? {
   contents
 }
 
+// Whether a visit has all of a receipt's folders and files, each at its size.
+spec fn follows_receipt(visit: Visit, receipt: Receipt) -> Bool {
+  visit.name == receipt.name
+    and visit.folder_name == receipt.folder_name
+    and visit.folders == receipt.folders
+    and every path, source in receipt.files {
+      visit.files.get(path) is some(span) and span.size == (source?.size else 0)
+    }
+}
+
 // Reads all the visits back. It fails if the tree has a file that someone added, since the next
 // save would drop that.
 pub fn Saved.load(self) -> History {
+  claim if succeeds {
+    result.visits.size == @index.visits.size
+      and every at, visit in result.visits { follows_receipt(visit, @index.visits[at]) }
+  }
+
   for entry in @folder.walk(enter: _ => true) {
     is_ours =
       @index.checksums.has(entry.name) or entry.name == index_name or entry.name == seal_name
@@ -77,9 +92,18 @@ pub fn Saved.load(self) -> History {
   for path, _ in @index.checksums { spans[path] = history.pool.add(@read(path)) }
 
   nothing = history.pool.add([])
-  for Receipt { name, folder_name, folders, files } in @index.visits {
+  for at, receipt in @index.visits {
+    invariant history.visits.size == at
+      and every i in 0..at { follows_receipt(history.visits[i], @index.visits[i]) }
+
+    Receipt { name, folder_name, folders, files } = receipt
     var visit = Visit { name, folder_name, folders, files: Map() }
     for path, source in files {
+      invariant every done, from in files {
+        _rest.has(done)
+          or (visit.files.get(done) is some(span) and span.size == (from?.size else 0))
+      }
+
       visit.files[path] = if source is some(Source { start_of, size }) {
         whole = spans.get(start_of) else fail damage(@folder, index_name)
         if whole.size < size { fail damage(@folder, index_name) }

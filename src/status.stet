@@ -1,4 +1,5 @@
 // The status command, which checks every file of each unit's history, and says what it holds.
+import io
 import ./archive { Archive }
 import ./names
 import ./report { Report, describe_logs, say }
@@ -15,6 +16,8 @@ fn describe_unit(archive: Archive, unit: Str) {
 }
 
 pub fn run(history_path: Path, edit report: Report) {
+  claim never uses files except [files.read, io.Folder.lock]
+
   archive = Archive.open_to_read(history_path)
   for unit in archive.unit_names() {
     describe_unit(archive, unit) catch e { report.trouble("{unit} didn't pass its check: {e}") }
