@@ -9,6 +9,9 @@ The brief is silent on these. Each has the answer that the program takes today.
   at the start of two copies does pass for proof, until a later visit shows it somewhere else.
 - **What orders two stretches that don't overlap?** Their contents can't, and the unit's clock
   mustn't. So the visit folders' names do, and the gap's mark says so.
+- **What orders two different visits that were filed under one name?** The order in which they
+  arrived, which becomes part of the later one's name, NAME~2. That's the one exception to rule 6.
+  Sorting them by their contents would remove it, but would guess worse.
 - **Where does a unit's name come from?** From the folder that its visits are filed in. Nothing
   checks that a visit was filed under the right unit.
 - **Does a unit ever cut the start off a log?** The brief only has renaming, so two copies are only

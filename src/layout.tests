@@ -42,6 +42,12 @@ test "a gap's mark stands between the pieces, on a line of its own" {
   ])
 }
 
+test "visits that were filed under one name go in the order that they arrived" {
+  (first, second) = each((a, b), (b, a))
+  tree = tree_of([("v", folder_with([("p.log", first)])), ("v", folder_with([("p.log", second)]))])
+  expect tree.values() == [first, mark(:unjoined, "\n").utf8_lossy(), second]
+}
+
 test "of two copies with one age, the shorter is stored apart" {
   expect tree_of([("v", folder_with([("p.1.log", "a 0\n"), ("p.log.1", a)]))])
     == Map.of_pairs([("logs/p.log/000001.log", a), ("other/v/p.1.log", "a 0\n")])
