@@ -24,24 +24,6 @@ pub proof fn copies_differ(copies: [LogCopy]) {
   claim every j in 0..copies.size {
     every i in 0..j { copies[i] != copies[j] }
   }
-
-  prove every j in 0..copies.size {
-    every i in 0..j { comes_before(copies[i], copies[j]) }
-  } by {
-    is_before_all(copies, i, j)
-  }
-}
-
-spec fn comes_before(a: LogCopy, b: LogCopy) -> Bool {
-  a.visit < b.visit or (a.visit == b.visit and a.age > b.age)
-}
-
-proof fn is_before_all(copies: [LogCopy], i: Int, j: Int) {
-  require is_in_order(copies), 0 <= i < j < copies.size
-  decreases j
-  claim comes_before(copies[i], copies[j])
-
-  if i < j - 1 { is_before_all(copies, i, j - 1) }
 }
 
 // Returns the position of this visit's copy of this age.

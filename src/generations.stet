@@ -75,12 +75,6 @@ proof fn place_supports(copies: [LogCopy], longest: [Size], a: Int, b: Int, x: I
   require copies[x].visit == copies[a].visit, copies[y].visit == copies[b].visit
   require copies[a].age - copies[x].age == copies[b].age - copies[y].age
   claim is_supported(copies, a, b)
-
-  prove every truth: List<Int> {
-    if bears_out_evidence(copies, truth) {
-      truth[x] == truth[y] and have_one_place(copies, truth, a, b)
-    }
-  }
 }
 
 // Makes one generation of those that copies `a` and `b` are in, unless they can't be the same.

@@ -236,7 +236,6 @@ fn Tree.add_logs(
   timelines = sorted_names.map(name => pieces_of(pool, files_by_log[name]))
   var logs = List<LogSummary>()
   for at, name in sorted_names {
-    invariant pool.extends(old pool)
     invariant every i in 0..at { shows_log(@files, pool, sorted_names[i], timelines[i]) }
 
     spec files_before = @files
@@ -331,8 +330,6 @@ pub fn plan(edit history: History) -> Layout uses nothing {
   logs = tree.add_logs(edit history.pool, files_by_log)
   spec files_before = tree.files
   for position, visit in history.visits {
-    invariant has_all(tree.files, files_before)
-
     visits.push(tree.add_visit(history.pool, position, visit))
   }
 

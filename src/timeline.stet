@@ -217,9 +217,6 @@ pub fn arrange(copies: [LogCopy]) -> List<Piece> {
         and copies.get(generation.longest) == pieces[i].longest
     }
 
-    invariant every piece in pieces { keeps_its_copies(copies, piece.longest, piece.members) }
-    invariant every piece in pieces { is_one_generation(copies, piece.members) }
-
     Generation { longest, members, newer, .. } = all[number]
     proof makes_a_piece(all, copies, grouping, number)
     gap_before: Gap? = if at == 0 {

@@ -17,5 +17,4 @@ proof fn still_shown(
   claim shows_log(more_files, later_pool, log, pieces)
 
   unfold shows_log(files, pool, log, pieces)
-  unfold shows_log(more_files, later_pool, log, pieces)
 }

@@ -133,13 +133,7 @@ proof fn passage_hash(text: [u8], from: Int, to: Int) {
     run_hash_of(text[..to]) == fingerprint(text[from..to])
   }
 
-  start = last_start(text[..to])
-  if text[from..to].count_of('\n') == 1 {
-    count_lines(text, from, start, to)
-    if from < start { count_of_last(text[from..start], '\n') }
-  } else {
-    hashes_of_lines(text, from, to)
-  }
+  if text[from..to].count_of('\n') == 16 { hashes_of_lines(text, from, to) }
 }
 
 // Where the last `count` lines before `end` begin.

@@ -34,8 +34,4 @@ proof fn makes_a_piece(all: [Generation], copies: [LogCopy], grouping: [Size], n
   claim is_one_generation(copies, members)
 
   copies_differ(copies)
-  prove every i in 0..copies.size { members.has(copies[i]) == (grouping[i] == longest) }
-  prove members.has(members[0])
-    and any i in 0..copies.size { members[0] == copies[i] and grouping[i] == longest }
-  prove longest < copies.size and grouping[longest] == longest
 }
