@@ -6,7 +6,8 @@ The brief is silent on these. Each has the answer that the program takes today.
 - **How much overlap proves a join?** Four lines that are found nowhere else in that log. Nobody has
   tried that number on a real unit's logs. Changing it loses nothing, since a unit's next merge
   works the joins out again from all its visits. A banner of four lines that has only ever been seen
-  at the start of two copies does pass for proof, until a later visit shows it somewhere else.
+  at the start of two copies does pass for proof, until a later visit shows it somewhere else. So do
+  readings that came again after a clock reset.
 - **What orders two stretches that don't overlap?** Their contents can't, and the unit's clock
   mustn't. So the visit folders' names do, and the gap's mark says so.
 - **What orders two different visits that were filed under one name?** The order in which they
