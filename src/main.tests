@@ -114,6 +114,16 @@ test "mistaken folders are refused" with scenarios {
   })
 }
 
+test "a history isn't taken for visits when the command names a unit in it, or its parent"
+    with scenarios {
+  on_machine(() => {
+    add_visit("v1", [a, b])
+    expect run_command("merge in office/h").exit_code == 0
+    _ = run_command("merge {each("office/h/u", "office")} elsewhere")
+    expect run_command("restore office/h u v1 out") == CommandResult {}
+  })
+}
+
 test "a visit is restored as it was, though its files have grown since" with scenarios {
   on_machine(() => {
     add_visit("v1", [a, "b 0\nb"])
