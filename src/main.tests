@@ -1,5 +1,8 @@
 // These tests run the real main on a simulated machine.
-import server/scenarios { CommandResult, main_host, read_file, run_command, write_file }
+import gzip
+import server/scenarios {
+  CommandResult, main_host, read_file, read_file_bytes, run_command, write_file,
+}
 import ./samples { lines }
 import ./timeline { Gap }
 
@@ -121,6 +124,37 @@ test "a history isn't taken for visits when the command names a unit in it, or i
     expect run_command("merge in office/h").exit_code == 0
     _ = run_command("merge {each("office/h/u", "office")} elsewhere")
     expect run_command("restore office/h u v1 out") == CommandResult {}
+  })
+}
+
+// The folders on the way to any file below `top`, with `top` itself.
+fn folders_from(top: Str) -> List<Text> {
+  var folders = Set<Text>()
+  for path in files_below(top) {
+    for at, byte in path.bytes {
+      if byte == '/' { folders.add(path[..at]) }
+    }
+  }
+
+  folders.keys()
+}
+
+test "whichever folder is named as the visits, a history in it or around it is left as it was"
+    with scenarios {
+  on_machine(() => {
+    for folder in ["log/inverter", "log/modem"] {
+      write_file("in/u/v1/{folder}/p.log", a)
+      write_file("in/u/v1/{folder}/p.log.1.gz", gzip.compress(b))
+    }
+
+    expect run_command("merge in disk/backups/office/h").exit_code == 0
+    before = files_below("disk").map(path => (path, read_file_bytes(path)))
+
+    named = each(folders_from("disk"))
+    exit_code = run_command("merge {named} elsewhere").exit_code
+    expect files_below("disk").map(path => (path, read_file_bytes(path))) == before
+    expect files_below("elsewhere") == []
+    expect exit_code == if named.starts_with("disk/backups/office/h/u") { 2 } else { 1 }
   })
 }
 
