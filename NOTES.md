@@ -47,6 +47,8 @@ The brief is silent on these. Each has the answer that the program takes today.
   Otherwise it's a new one, NAME~2, and such visits sort in the order that they arrived.
 - A folder isn't merged or removed if it has no log, or a file that can't be read or is open for
   writing. Linux only reveals that last for a user's own files on a local disk, or to root.
+- A folder with an index.sha256 is taken for a history. Nothing in it is merged or removed, nor is a
+  visit folder that has it inside.
 - A visit with a link, a pipe, a device or another disk mounted in it has its files merged, and is
   kept. Links are never followed, so a unit or a visit that's itself a link is passed over.
 - If a removal stops partway, what's left stays until the next merge. All that went can be restored.

@@ -122,7 +122,12 @@ test "a history isn't taken for visits when the command names a unit in it, or i
   on_machine(() => {
     add_visit("v1", [a, b])
     expect run_command("merge in office/h").exit_code == 0
-    _ = run_command("merge {each("office/h/u", "office")} elsewhere")
+    expect run_command("merge office/h/u elsewhere")
+      == trouble(2, "\"office/h/u\": part of a history, and not a folder of visits")
+    expect run_command("merge office elsewhere") == trouble(
+      1,
+      "h/u wasn't merged: \"office/h/u/index.sha256\": part of a history, and not of a visit",
+    )
     expect run_command("restore office/h u v1 out") == CommandResult {}
   })
 }

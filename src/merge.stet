@@ -142,6 +142,13 @@ pub fn run(visits_path: Path, history_path: Path, keep: Bool, edit report: Repor
     }
   }
 
+  if saved.is_in_a_history(visits_path) {
+    fail Problem {
+      path: visits_path.display(),
+      reason: "part of a history, and not a folder of visits",
+    }
+  }
+
   top = if keep { io.Folder.open_to_read(visits_path) } else { io.Folder.open_to_edit(visits_path) }
 
   // A run that merges into another history mustn't take half of a visit.

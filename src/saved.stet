@@ -22,7 +22,19 @@ fn damage(folder: io.Folder, path: Str) -> Problem {
   Problem { path: folder.name_of(path), reason: "damaged or edited since it was saved" }
 }
 
+// A unit's tree is known by the name of its seal alone, so that a damaged one is spared too.
+pub fn is_seal(path: Str) -> Bool { path == seal_name or path.ends_with("/{seal_name}") }
+
 pub fn is_history(folder: io.Folder) -> Bool { folder.exists(seal_name) }
+
+// Whether a folder is a unit's tree, or lies anywhere below one.
+pub fn is_in_a_history(folder: Path) -> Bool {
+  found = file_details.find_upward(folder, [seal_name]) catch file_details.UntrustedOwner(_) {
+    return true
+  }
+
+  found is not none
+}
 
 pub fn Saved.open(take folder: io.Folder) -> Saved {
   bytes = folder.read(index_name)

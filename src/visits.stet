@@ -3,6 +3,7 @@ import io
 import ./history { Contents }
 import ./names
 import ./problem { Problem }
+import ./saved
 
 // The paths below a visit folder. `others` are links, pipes and devices.
 pub data Listing { folders: Set<Text> = Set(), files: List<Text> = [], others: List<Text> = [] }
@@ -24,9 +25,17 @@ pub fn loose_log(unit: io.Folder) -> Text? {
   files.first_where(name => naming.slot(name) is not none)
 }
 
+// Fails if the folder has a history in it, whose pieces would pass for logs.
 pub fn list(visit: io.Folder) -> Listing {
   var listing = Listing {}
   for entry in visit.walk(enter: _ => true) {
+    if saved.is_seal(entry.name) {
+      fail Problem {
+        path: visit.name_of(entry.name),
+        reason: "part of a history, and not of a visit",
+      }
+    }
+
     match entry.stat.kind {
       :folder => listing.folders.add(entry.name)
       :file => listing.files.push(entry.name)
