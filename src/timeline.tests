@@ -42,6 +42,20 @@ test "a skipped number may be a file that's missing, or one that never was" {
   expect history([[a, b], [a, "-", b, c]]) == [a, b, c]
 }
 
+// The power failed after `a` had been renamed, and before the other two were.
+test "short files aren't matched by their distance across a skipped number" {
+  (full, live, later) = ("no sun\n".repeat(5), "no sun\n".repeat(2), "no sun\n".repeat(3))
+  expect history([[a, full, live], [a, "-", full, later]])
+    == [a, full, live, "unjoined", full, later]
+}
+
+// Nobody collected what lay between these visits, and `a` is a file that the unit no longer moves.
+test "a file that was left behind doesn't vouch for the others" {
+  full = "no sun\n".repeat(5)
+  expect history([[a, "-", full, "no sun\n"], [a, "-", full, full]])
+    == [a, "file_missing", full, "no sun\n", "unjoined", full, full]
+}
+
 test "a file that's longer in use than once rotated may have lost its end" {
   expect history([[a], [lines("a", 5), b]]) == [a, "end_missing", b]
 }
