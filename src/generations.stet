@@ -20,13 +20,14 @@ spec fn is_sound(copies: [LogCopy], longest: [Size]) -> Bool {
 // Below, `truth` stands for what really happened. It gives each copy the number of the generation
 // that it came from.
 
-// Whether `a` has a file next to it, and the visit of `b` has that generation just as far from `b`.
+// Whether `a` and `b` have one generation under the very next number, on the same side. A skipped
+// number may stand for a file that's missing or for none, so it says nothing about a place.
 spec fn have_one_place(copies: [LogCopy], truth: [Int], a: Int, b: Int) -> Bool {
   require truth.size == copies.size, 0 <= a < copies.size, 0 <= b < copies.size
 
   any x in 0..copies.size {
     any y in 0..copies.size {
-      (x == a - 1 or x == a + 1)
+      (copies[a].age - copies[x].age).abs() == 1
         and truth[x] == truth[y]
         and copies[x].visit == copies[a].visit
         and copies[y].visit == copies[b].visit

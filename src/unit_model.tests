@@ -9,25 +9,27 @@ pub type Step =
   | reading
   | complaints
   | rotation
-  | power_cut    // The live file loses its last two lines.
-  | torn_write   // The power fails in the middle of a line.
-  | clock_reset  // The same readings come again.
-  | reboot       // The same readings come again, at the start of a file.
+  | cut_rotation  // The power fails when only the older files have been renamed.
+  | power_cut     // The live file loses its last two lines.
+  | torn_write    // The power fails in the middle of a line.
+  | clock_reset   // The same readings come again.
+  | reboot        // The same readings come again, at the start of a file.
   | visit
   | visit_during_a_write
   | visit_that_misses_a_file
   | visit_that_cuts_a_file
 
-const files_on_unit = 3
-
-// `generations` ends with the live file. For each visit, `live_at` has the one that was live.
+// `generations` ends with the live file, and `on_unit` has the one that's under each number.
+// `on_unit_at` has that list as each visit found it.
 pub type Unit {
   opening_readings: Int,
   tick: Duration,  // how far its clock moves between readings
+  files_kept: Int,
   generations: List<Text> = [],
+  on_unit: List<Int?> = [],
   readings: Int = 0,
   collected: List<(Int, Int, Text)> = [],
-  live_at: List<Int> = [],
+  on_unit_at: List<List<Int?>> = [],
 }
 
 fn Unit.write(edit self, text: Str) { @generations[@generations.size - 1].add(text) }
@@ -40,14 +42,20 @@ fn Unit.lose_last_line(edit self) {
 // Copies the unit's files. The copy of age `cut` stops in the middle of its last line. It never
 // stops at the end of one, since no program could tell that from a shorter file.
 fn Unit.visit(edit self, missed: Int? = none, cut: Int? = none) {
-  live = @generations.size - 1
-  for age in reverse 0..min(files_on_unit, @generations.size) {
-    text = @generations[live - age]
+  for age, generation in reverse @on_unit {
+    text = @generations[generation else continue]
     size = if age == cut { max(text.size - 2, 0) } else { text.size }
-    if age != missed { @collected.push((@live_at.size, age, text[..size])) }
+    if age != missed { @collected.push((@on_unit_at.size, age, text[..size])) }
   }
 
-  @live_at.push(live)
+  @on_unit_at.push(@on_unit)
+}
+
+// Moves the files from `age` on up by one number, and puts `generation` in the place that's freed.
+fn Unit.shift(edit self, age: Int, generation: Int?) {
+  if age > @on_unit.size { return }
+  @on_unit.insert(age, generation)
+  @on_unit.truncate(@files_kept)
 }
 
 fn Unit.take_step(edit self, step: Step) {
@@ -59,9 +67,11 @@ fn Unit.take_step(edit self, step: Step) {
     }
     :complaints => @write("battery low\n".repeat(40))
     :rotation => {
+      @shift(0, @generations.size)
       @generations.push("1970-01-01 log opened\nfirmware 2.1\n")
       for _ in 0..@opening_readings { @take_step(:reading) }
     }
+    :cut_rotation => @shift(2, none)
     :power_cut => for _ in 0..2 { @lose_last_line() }
     :torn_write => @write("read")
     :clock_reset => @readings = 0
@@ -79,8 +89,13 @@ fn Unit.take_step(edit self, step: Step) {
   }
 }
 
-pub fn unit_after(steps: [Step], opening_readings: Int, tick: Duration = 0s) -> Unit {
-  var unit = Unit { opening_readings, tick }
+pub fn unit_after(
+  steps: [Step],
+  opening_readings: Int,
+  tick: Duration = 0s,
+  files_kept: Int = 3,
+) -> Unit {
+  var unit = Unit { opening_readings, tick, files_kept }
   unit.take_step(:rotation)
   for step in steps { unit.take_step(step) }
   unit
@@ -92,7 +107,9 @@ pub fn Unit.copies(self) -> List<LogCopy> {
   all
 }
 
-fn Unit.generation_of(self, found: LogCopy) -> Int { @live_at[found.visit] - found.age }
+fn Unit.generation_of(self, found: LogCopy) -> Int {
+  @on_unit_at[found.visit][found.age] else panic("it was copied")
+}
 
 // Generated lists are short, and many a mistake takes several visits to show.
 pub fn long_life(seed: u64, events: Int) -> List<Step> {
@@ -136,6 +153,16 @@ test "the same holds over a long life" (seed: u64) {
   expect_true_history(unit_after(without_resets(long_life(seed, 40)), 0))
 }
 
+// Most files then have only the banner, so it's their places that join them.
+test "the same holds for a unit that keeps more files, and seldom has a reading" (seed: u64) {
+  var rng = random.new(seed)
+  for _ in 0..20 {
+    steps = without_resets(long_life(rng.next(), 40))
+    quiet = steps.filter(step => step is not :reading or rng.below(2) == 0)
+    expect_true_history(unit_after(quiet, 0, files_kept: 6))
+  }
+}
+
 // Whether copies of two generations overlap just as copies of one would, and the files beside them
 // don't show otherwise. That passes for proof, as README.md admits.
 pub fn Unit.has_lookalikes(self) -> Bool {
@@ -167,7 +194,7 @@ test "the same holds when a unit reboots once, and visits are few" (seed: u64) {
 // Without these steps, every file is copied, and every copy is the start of what the unit kept.
 fn without_losses(steps: [Step]) -> List<Step> {
   steps.map(step => match step {
-    :power_cut | :torn_write => Step.reading
+    :power_cut | :torn_write | :cut_rotation => Step.reading
     :visit_that_misses_a_file | :visit_that_cuts_a_file => Step.visit
     else => step
   })
@@ -179,14 +206,16 @@ test "with enough overlap, the history is all that was collected, once and in or
   // The clock may run forward, stand still or run backward.
   unit = unit_after(without_losses(without_resets(steps)), 4, each(24h, 0s, -24h))
   var expected = Map<Int, Text>()
-  for (visit, age, text) in unit.collected { expected[unit.live_at[visit] - age] = text }
+  for found in unit.copies() {
+    expected[unit.generation_of(found)] = found.text.utf8_lossy()
+  }
 
   pieces = timeline.arrange(unit.copies())
   expect pieces.map(piece => piece.longest.text.utf8_lossy()) == expected.values()
 
   // A generation runs on from the one before if a visit came while the unit had both.
   for at, generation in expected.keys() {
-    had_both = unit.live_at.any(live => 0 <= live - generation < files_on_unit - 1)
+    had_both = unit.on_unit_at.any(files => files.has(generation - 1) and files.has(generation))
     expect (pieces[at].gap_before is none) == (at == 0 or had_both)
   }
 }
