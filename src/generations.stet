@@ -72,7 +72,7 @@ spec fn is_supported(copies: [LogCopy], a: Int, b: Int) -> Bool {
 
 proof fn place_supports(copies: [LogCopy], longest: [Size], a: Int, b: Int, x: Int, y: Int) {
   require rests_on_evidence(copies, longest), [a, b, x, y].all(at => 0 <= at < copies.size)
-  require (x - a).abs() == 1, longest[x] == longest[y]
+  require (copies[a].age - copies[x].age).abs() == 1, longest[x] == longest[y]
   require copies[x].visit == copies[a].visit, copies[y].visit == copies[b].visit
   require copies[a].age - copies[x].age == copies[b].age - copies[y].age
   claim is_supported(copies, a, b)
@@ -118,9 +118,9 @@ fn share_a_visit(copies: [LogCopy], longest: [Size], first: Size, second: Size) 
   any at in 0..copies.size { longest[at] == second and visits.has(copies[at].visit) }
 }
 
-// A rotation moves all of a log's files along together. So if two visits share a generation, their
-// files at the same distance from it are the same too, even if those are too short or too
-// repetitive to show it. Returns such pairs that aren't joined yet.
+// A rotation keeps a log's files in order. So if two visits share a generation, their files under
+// the next number are the same too, even if those are too short or too repetitive to show it.
+// Returns such pairs that aren't joined yet.
 fn pairs_by_position(copies: [LogCopy], longest: [Size]) -> List<(Int, Int)> {
   proved require rests_on_evidence(copies, longest)
   claim every (a, b) in result { is_supported(copies, a, b) }
@@ -130,7 +130,7 @@ fn pairs_by_position(copies: [LogCopy], longest: [Size]) -> List<(Int, Int)> {
   for at, found in copies {
     for beside in [at - 1, at + 1] {
       neighbor = copies.get(beside) else continue
-      if neighbor.visit != found.visit { continue }
+      if neighbor.visit != found.visit or (neighbor.age - found.age).abs() != 1 { continue }
 
       for twin in generations[longest[beside]] {
         age = copies[twin].age + found.age - neighbor.age

@@ -17,7 +17,7 @@ test "a log is recognized under a new number and at a new length" {
 test "a short file is joined if its neighbor proves its place, and not otherwise" {
   later = [lines("a", 9), lines("b", 9), lines("c", 9)]
   expect numbers([[lines("a", 9), "b 0\n"], later]) == [0, 1, 0, 1, 2]
-  expect numbers([[lines("a", 9), "-", "c 0\n"], later]) == [0, 1, 0, 2, 1]
+  expect numbers([[lines("a", 9), "-", "c 0\n"], later]) == [0, 1, 0, 2, 3]
   expect numbers([["b 0\n"], later]) == [0, 1, 2, 3]
 }
 
