@@ -59,6 +59,13 @@ test "two different files with one age are both in the log, and neither is given
   expect tree_of([("v", files)]).values() == [a, missing, b, unjoined, "x\n", unjoined, "y\n"]
 }
 
+test "a file whose number is in doubt isn't folded into another file of its visit" {
+  banner = lines("boot", 4)
+  files = folder_with([("p.1.log", b), ("p.log.1", banner), ("p.log", banner + a)])
+  unjoined = mark(:unjoined, "\n").utf8_lossy()
+  expect tree_of([("v", files)]).values() == [banner + a, unjoined, b, unjoined, banner]
+}
+
 test "a compressed generation is joined, and its own bytes are stored once" {
   packed = gzip.compress(a)
   var second = folder_with([("p.log.1", b)]), third = folder_with([("p.log.2", b)])
