@@ -2,14 +2,14 @@ import gzip
 import ./history { Contents }
 import ./samples { folder_with, lines }
 
-fn history_of(visits: [(Str, Contents)]) -> History {
+fn history_of(visits: [(Text, Contents)]) -> History {
   var history = History {}
   for (name, contents) in visits { _ = history.admit(name, contents) }
   history
 }
 
 // Returns the text of each file in the tree, by its path.
-fn tree_of(visits: [(Str, Contents)]) -> Map<Text, Text> {
+fn tree_of(visits: [(Text, Contents)]) -> Map<Text, Text> {
   var history = history_of(visits), tree = Map<Text, Text>()
   layout = plan(edit history)
   for path, span in layout.files { tree[path] = history.pool.bytes(span).utf8_lossy() }
@@ -128,17 +128,32 @@ table Wording | text: Str {
   unrelated   | "a\nb\nc\nd\n"
 }
 
-test "any visits can be laid out, and their order of arrival doesn't change the logs" (
-  folders: List<Map<FileName, Wording>>,
-) {
-  visit_names = List.filled_by(folders.size, number => "v{number}")
-  var visits = List<(Str, Contents)>()
+fn visits_with(folders: [Map<FileName, Wording>]) -> List<(Text, Contents)> {
+  var visits = List<(Text, Contents)>()
   for number, files in folders {
     var contents = Contents {}
     for name, wording in files { contents.files[name.path] = copy wording.text.bytes }
-    visits.push((visit_names[number], contents))
+    visits.push(("v{number}", contents))
   }
 
+  visits
+}
+
+test "whatever the visits hold, no file of a log's history stands for two files of one visit" (
+  folders: List<Map<FileName, Wording>>,
+) {
+  var history = history_of(visits_with(folders))
+  for receipt in plan(edit history).index.visits {
+    sources = receipt.files.values().filter_map(source => source?.start_of)
+    pieces = sources.filter(path => path.starts_with("logs/"))
+    expect Set.of(pieces).size == pieces.size
+  }
+}
+
+test "any visits can be laid out, and their order of arrival doesn't change the logs" (
+  folders: List<Map<FileName, Wording>>,
+) {
+  visits = visits_with(folders)
   var forward = tree_of(visits), backward = tree_of(visits.reversed())
   forward.retain((path, _) => path.starts_with("logs/"))
   backward.retain((path, _) => path.starts_with("logs/"))
