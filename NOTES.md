@@ -36,7 +36,8 @@ The brief is silent on these. Each has the answer that the program takes today.
 - A log's folder inside the visit isn't part of its name, unless a visit has that name in two
   folders.
 - If a visit has two files with one number, such as a.log.2 and a.log.2.gz, and one is the start of
-  the other, they count as one. If they differ, each is placed by its contents alone.
+  the other, they count as one. If they differ, each is placed by its contents alone, and is never
+  folded into another file of that visit.
 - A rotated file is taken to be whole, unless some copy of it is longer or it stops in the middle of
   a line. A .gz file that can't be unpacked is stored under other/, and counts as missing from its
   log.

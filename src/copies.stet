@@ -3,18 +3,20 @@
 // A generation is the life of one file on the unit: it starts empty, grows, and is then renamed
 // from number to number. So of any two copies of it, one is the start of the other.
 
-// One file of one visit. Visits are numbered in the order of their names.
-pub data LogCopy { visit: Int, age: Int, text: [u8] }
+// One file of one visit. Ages can only be compared within a series, which is a visit's files,
+// except that a file whose number can't be believed is a series of its own. Series are numbered in
+// the order of their visits' names.
+pub data LogCopy { visit: Int, series: Int, age: Int, text: [u8] }
 
 // Whether the two may be copies of one generation.
 pub fn agree(a: [u8], b: [u8]) -> Bool { a.starts_with(b) or b.starts_with(a) }
 
-// The order that the modules which take a list of copies rely on: by visit, and oldest file first.
-// A visit has at most one copy of each age.
+// The order that the modules which take a list of copies rely on: by series, and oldest file first.
+// A series has at most one copy of each age.
 pub fn is_in_order(copies: [LogCopy]) -> Bool {
   every i in 1..copies.size {
-    copies[i - 1].visit < copies[i].visit
-      or (copies[i - 1].visit == copies[i].visit and copies[i - 1].age > copies[i].age)
+    copies[i - 1].series < copies[i].series
+      or (copies[i - 1].series == copies[i].series and copies[i - 1].age > copies[i].age)
   }
 }
 
@@ -26,9 +28,9 @@ pub proof fn copies_differ(copies: [LogCopy]) {
   }
 }
 
-// Returns the position of this visit's copy of this age.
-pub fn find(copies: [LogCopy], visit: Int, age: Int) -> Int? {
-  at = copies.partition_point(other => (other.visit, -other.age) < (visit, -age))
+// Returns the position of this series' copy of this age.
+pub fn find(copies: [LogCopy], series: Int, age: Int) -> Int? {
+  at = copies.partition_point(other => (other.series, -other.age) < (series, -age))
   found = try copies.get(at)
-  if found.visit == visit and found.age == age { at } else { none }
+  if found.series == series and found.age == age { at } else { none }
 }

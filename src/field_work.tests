@@ -12,7 +12,7 @@ type Style = number_last | number_inside | from_zero | compressed
 
 // Returns a copy's path in its visit, and the bytes of that file.
 fn file_of(found: LogCopy, style: Style) -> (Text, List<u8>) {
-  LogCopy { visit, age, text } = found
+  LogCopy { visit, age, text, .. } = found
 
   // Some technicians copy the log folder, and others what's in it.
   folder = if visit % 2 == 0 { "" } else { "log/" }

@@ -29,8 +29,8 @@ spec fn have_one_place(copies: [LogCopy], truth: [Int], a: Int, b: Int) -> Bool 
     any y in 0..copies.size {
       (copies[a].age - copies[x].age).abs() == 1
         and truth[x] == truth[y]
-        and copies[x].visit == copies[a].visit
-        and copies[y].visit == copies[b].visit
+        and copies[x].series == copies[a].series
+        and copies[y].series == copies[b].series
         and copies[a].age - copies[x].age == copies[b].age - copies[y].age
     }
   }
@@ -73,7 +73,7 @@ spec fn is_supported(copies: [LogCopy], a: Int, b: Int) -> Bool {
 proof fn place_supports(copies: [LogCopy], longest: [Size], a: Int, b: Int, x: Int, y: Int) {
   require rests_on_evidence(copies, longest), [a, b, x, y].all(at => 0 <= at < copies.size)
   require (copies[a].age - copies[x].age).abs() == 1, longest[x] == longest[y]
-  require copies[x].visit == copies[a].visit, copies[y].visit == copies[b].visit
+  require copies[x].series == copies[a].series, copies[y].series == copies[b].series
   require copies[a].age - copies[x].age == copies[b].age - copies[y].age
   claim is_supported(copies, a, b)
 }
@@ -130,11 +130,11 @@ fn pairs_by_position(copies: [LogCopy], longest: [Size]) -> List<(Int, Int)> {
   for at, found in copies {
     for beside in [at - 1, at + 1] {
       neighbor = copies.get(beside) else continue
-      if neighbor.visit != found.visit or (neighbor.age - found.age).abs() != 1 { continue }
+      if neighbor.series != found.series or (neighbor.age - found.age).abs() != 1 { continue }
 
       for twin in generations[longest[beside]] {
         age = copies[twin].age + found.age - neighbor.age
-        other = find(copies, copies[twin].visit, age) else continue
+        other = find(copies, copies[twin].series, age) else continue
         prove 0 <= twin < copies.size and longest[twin] == longest[beside]
         proof place_supports(copies, longest, at, other, beside, twin)
         if longest[other] != longest[at] { pairs.push((at, other)) }

@@ -22,7 +22,7 @@ pub data Layout { files: Map<Text, Span>, index: Index }
 // what the file holds once it's unpacked.
 data LogFile { visit: Int, path: Text, text: Span, is_gzipped: Bool }
 
-// A log's files, by the rank of their visit's name and their age.
+// A log's files, by their series and their age.
 type LogFiles = Map<(Int, Int), LogFile>
 
 // Returns none if the file is damaged, as by a copy that was cut short. It's then stored like any
@@ -63,24 +63,24 @@ fn log_files(edit history: History) -> Map<Text, LogFiles> {
     .filled_by(history.visits.size, visit => visit)
     .sorted_by(visit => names.sort_key(history.visits[visit].name))
 
-  var logs = Map<Text, LogFiles>(), unpacked = Map<Span, Span?>(), ranks = 0
+  var logs = Map<Text, LogFiles>(), unpacked = Map<Span, Span?>(), next_series = 0
   for visit in by_name {
-    rank = ranks
-    ranks += 1
+    series = next_series
+    next_series += 1
     for (log, age), rivals in files_by_slot(edit history, naming, visit, edit unpacked) {
       edit files = logs.get_or_insert(log, Map())
       longest = rivals.max_by(file => file.text.size) else panic("a slot has a file")
       text = history.pool.bytes(longest.text)
       if rivals.all(file => text.starts_with(history.pool.bytes(file.text))) {
-        files[(rank, age)] = longest
+        files[(series, age)] = longest
         continue
       }
 
       // a.log.2 and a.log.2.gz differ, so one was left behind, and neither's number can be
-      // believed. Each is treated as a visit of its own, which only its contents can place.
+      // believed. Each is a series of its own, which only its contents can place.
       for file in rivals {
-        files[(ranks, age)] = file
-        ranks += 1
+        files[(next_series, age)] = file
+        next_series += 1
       }
     }
   }
@@ -93,22 +93,23 @@ data Piece { text: Span, files: List<LogFile>, gap_before: Gap? }
 
 // Returns a copy for each of the files, and no others.
 fn copies_in(pool: Pool, files: LogFiles) -> List<LogCopy> {
-  claim every (visit, age), _ in files {
-    any found in result { found.visit == visit and found.age == age }
+  claim every (series, age), _ in files {
+    any found in result { found.series == series and found.age == age }
   }
 
   claim every found in result {
-    files.get((found.visit, found.age)) is some(file)
+    files.get((found.series, found.age)) is some(file)
+      and found.visit == file.visit
       and pool.has(file.text)
       and pool.bytes(file.text) == found.text
   }
 
   var all = List<LogCopy>()
-  for (visit, age), file in files {
-    all.push(LogCopy { visit, age, text: pool.bytes(file.text) })
+  for (series, age), file in files {
+    all.push(LogCopy { visit: file.visit, series, age, text: pool.bytes(file.text) })
   }
 
-  all.sort_by(found => (found.visit, -found.age))
+  all.sort_by(found => (found.series, -found.age))
   all
 }
 
@@ -122,8 +123,8 @@ fn pieces_of(pool: Pool, files: LogFiles) -> List<Piece> {
   }
 
   timeline.arrange(copies_in(pool, files)).map(piece => Piece {
-    text: files[(piece.longest.visit, piece.longest.age)].text,
-    files: piece.members.map(member => files[(member.visit, member.age)]),
+    text: files[(piece.longest.series, piece.longest.age)].text,
+    files: piece.members.map(member => files[(member.series, member.age)]),
     gap_before: piece.gap_before,
   })
 }

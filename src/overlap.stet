@@ -218,9 +218,9 @@ fn chains_of(copies: [LogCopy]) -> List<List<Int>> {
   chains
 }
 
-// Returns the text of a visit's rotated file, or an empty text if it has none of that age.
-fn rotated_text(copies: [LogCopy], visit: Int, age: Int) -> [u8] {
-  if age > 0 and find(copies, visit, age) is some(at) { copies[at].text } else { [] }
+// Returns the text of a rotated file, or an empty text if the series has none of that age.
+fn rotated_text(copies: [LogCopy], series: Int, age: Int) -> [u8] {
+  if age > 0 and find(copies, series, age) is some(at) { copies[at].text } else { [] }
 }
 
 // Returns how much of a chain's text the unit is known to have written twice. Two copies are
@@ -237,11 +237,12 @@ fn repeated_size(copies: [LogCopy], chain: [Int]) -> Size {
       every i in 0..j { copies[chain[i]].visit != copies[chain[j]].visit }
     }
 
-    LogCopy { visit, age, text } = copies[at]
+    LogCopy { visit, series, age, text } = copies[at]
     if visits.has(visit) { return text.size }
     visits.add(visit)
 
-    (older, newer) = (rotated_text(copies, visit, age + 1), rotated_text(copies, visit, age - 1))
+    older = rotated_text(copies, series, age + 1)
+    newer = rotated_text(copies, series, age - 1)
     if not agree(older, text_before) or not agree(newer, text_after) { return text.size }
     if older.size > text_before.size { text_before = older }
     if newer.size > text_after.size { text_after = newer }

@@ -15,7 +15,7 @@ pub fn copies_of(visits: [List<Text>]) -> List<LogCopy> {
   for visit, files in visits {
     for at, text in files {
       if text != "-" {
-        all.push(LogCopy { visit, age: files.size - 1 - at, text: text.bytes })
+        all.push(LogCopy { visit, series: visit, age: files.size - 1 - at, text: text.bytes })
       }
     }
   }

@@ -41,7 +41,7 @@ fn linked_generations(copies: [LogCopy], grouping: [Size]) -> List<Generation> {
 
     all[number].members.push(copies[at])
 
-    if at > 0 and copies[at - 1].visit == copies[at].visit {
+    if at > 0 and copies[at - 1].series == copies[at].series {
       distance = copies[at - 1].age - copies[at].age
       all[previous].newer.push_unique(Link { to: number, distance })
       all[number].older.push_unique(Link { to: previous, distance })
@@ -118,7 +118,7 @@ fn put_in_order(all: [Generation]) -> List<Int> {
 // middle of a line, and which no other copy is longer than.
 spec fn runs_into(older: [LogCopy], newer: [LogCopy]) -> Bool {
   (any a in older {
-    any b in newer { a.visit == b.visit and a.age == b.age + 1 }
+    any b in newer { a.series == b.series and a.age == b.age + 1 }
   })
     and any a in older {
       a.age > 0
@@ -128,7 +128,7 @@ spec fn runs_into(older: [LogCopy], newer: [LogCopy]) -> Bool {
 }
 
 fn were_seen_apart(older: [LogCopy], newer: [LogCopy], by: fn(Int) -> Bool) -> Bool {
-  older.any(a => newer.any(b => a.visit == b.visit and by(a.age - b.age)))
+  older.any(a => newer.any(b => a.series == b.series and by(a.age - b.age)))
 }
 
 // Returns why the end of a generation may be missing, or none if some visit copied all of it.

@@ -103,7 +103,10 @@ pub fn unit_after(
 
 pub fn Unit.copies(self) -> List<LogCopy> {
   var all = List<LogCopy>()
-  for (visit, age, text) in @collected { all.push(LogCopy { visit, age, text: text.bytes }) }
+  for (visit, age, text) in @collected {
+    all.push(LogCopy { visit, series: visit, age, text: text.bytes })
+  }
+
   all
 }
 
@@ -233,7 +236,7 @@ test "copies that no unit would write are all placed too" (visits: List<List<Wor
         :other => "a\nb\nc\nd\n"
       }
 
-      all.push(LogCopy { visit, age: files.size - 1 - at, text: text.bytes })
+      all.push(LogCopy { visit, series: visit, age: files.size - 1 - at, text: text.bytes })
     }
   }
 
