@@ -32,6 +32,16 @@ test "each log gets its pieces, and other files are stored once" {
   ])
 }
 
+test "logs in subfolders are recognized, whether the log folder was copied or what's in it" {
+  tree = tree_of([
+    ("v1", folder_with([("modem/p.log", lines("a", 5)), ("panel/p.log", lines("b", 5))])),
+    ("v2", folder_with([("log/modem/p.log", a), ("log/panel/p.log", b)])),
+  ])
+
+  expect tree
+    == Map.of_pairs([("logs/modem/p.log/000001.log", a), ("logs/panel/p.log/000001.log", b)])
+}
+
 test "a gap's mark stands between the pieces, on a line of its own" {
   tree =
     tree_of([("v10", folder_with([("p.log", b)])), ("v9", folder_with([("p.log", "cut sho")]))])
