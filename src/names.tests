@@ -36,6 +36,31 @@ test "folders only count where one visit has the name twice" {
   expect slots([["x/a.log", "y/a.log.1"], ["x/a.log"]]) == ["x/a.log 0"]
 }
 
+type Folder = log | modem | panel
+
+// Returns the path of a.log in each of these folders, which lie below `top`.
+fn paths_in(top: Str, folders: Set<List<Folder>>) -> List<Text> {
+  folders.keys().map(names => top + names.map(folder => "{folder.name}/").join("") + "a.log")
+}
+
+test "a log's name doesn't depend on the folder that a technician copied it into" (
+  visits: List<(Set<List<Folder>>, Bool)>,
+  last: Set<List<Folder>>,
+) {
+  plain = visits.map(((folders, _)) => paths_in("", folders))
+  wrapped =
+    visits.map(((folders, is_wrapped)) => paths_in(if is_wrapped { "copy/" } else { "" }, folders))
+  expect slots(wrapped + [paths_in(each("", "card/var/"), last)])
+    == slots(plain + [paths_in("", last)])
+}
+
+test "files that one visit has in different folders are never taken for one log" (
+  visits: List<Set<List<Folder>>>,
+  last: Set<List<Folder>>,
+) {
+  expect Set.of(slots((visits + [last]).map(folders => paths_in("", folders)))).size == last.size
+}
+
 test "names sort by the value of their numbers" {
   names: List<Text> = ["2027-1-9", "2027-01-10", "v", "v01", "v1", "v2", "v10", "v~2", "v~10"]
   expect names.reversed().sorted_by(name => sort_key(name)) == names
