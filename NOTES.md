@@ -34,7 +34,7 @@ The brief is silent on these. Each has the answer that the program takes today.
   NAME.2.log, .txt or .csv, each with or without .gz. A number has up to three digits, and a higher
   one is older. If the unit has both NAME and NAME.0, then NAME.0 is the first rotated file.
 - A log's folder inside the visit isn't part of its name, unless a visit has that name in two
-  folders.
+  folders. Even then, the top folders that those share are left out.
 - If a visit has two files with one number, such as a.log.2 and a.log.2.gz, and one is the start of
   the other, they count as one. If they differ, each is placed by its contents alone, and is never
   folded into another file of that visit.

@@ -37,12 +37,42 @@ fn Name.of(path: Str) -> Name {
   Name { folder, stem: path[start..], number: none }
 }
 
-// What the visits show about the files that have one stem.
+// Returns the longest end of `folder` that's among `tails`, or "". An end of "var/log/" is "log/".
+fn longest_tail(folder: Str, tails: Set<Text>) -> Str {
+  var tail = folder
+  while not tail.is_empty() and not tails.has(tail) {
+    tail = tail.cut('/').1 else panic("a folder ends with a slash")
+  }
+
+  tail
+}
+
+// Takes off the top folders that these all share, for as long as what's left tells them apart.
+fn distinct_tails(folders: Set<Text>) -> Set<Text> {
+  require folders.size > 1
+
+  var tails = folders
+  loop {
+    top = "{tails.keys()[0].cut('/').0}/"
+    if not tails.all(tail => tail.starts_with(top)) { return tails }
+
+    // "log/" and "log/log/" both end in "log/", so they have to keep their top.
+    shorter = Set.of(tails.map(tail => Text(tail[top.size..])))
+    if Set.of(folders.map(folder => Text(longest_tail(folder, shorter)))).size < folders.size {
+      return tails
+    }
+
+    tails = shorter
+  }
+}
+
+// What the visits show about the files that have one stem. If a visit has it in several folders,
+// `folder_tails` has the ends that tell those apart.
 type Usage {
   has_live_name: Bool = false,
   has_number: Bool = false,
   has_zero: Bool = false,
-  is_in_several_folders: Bool = false,
+  folder_tails: Set<Text> = Set(),
 }
 
 // How one unit names its logs. One name doesn't tell: `messages` only turns out to be a log when a
@@ -53,15 +83,17 @@ pub fn Naming.new() -> Naming { Naming {} }
 
 // Takes in the paths of one visit's files.
 pub fn Naming.learn(edit self, paths: [Text]) {
-  var folders = Map<Text, Text>()
+  var folders_by_stem = Map<Text, Set<Text>>()
   for path in paths {
     name = Name.of(path)
     edit usage = @usages.get_or_insert(name.stem, Usage {})
     if name.number is none { usage.has_live_name = true } else { usage.has_number = true }
     if name.number == 0 { usage.has_zero = true }
-    if folders.get_or_insert(name.stem, name.folder) != name.folder {
-      usage.is_in_several_folders = true
-    }
+    folders_by_stem.get_or_insert(name.stem, Set()).add(name.folder)
+  }
+
+  for stem, folders in folders_by_stem {
+    if folders.size > 1 { @usages[stem].folder_tails.add_all(distinct_tails(folders)) }
   }
 }
 
@@ -71,9 +103,9 @@ pub fn Naming.slot(self, path: Str) -> Slot? {
   usage = try @usages.get(name.stem)
   if not usage.has_number and not name.stem.lower_ascii().ends_with(".log") { return none }
 
-  // One technician copies the log folder and another what's in it. So the folder is left out of a
-  // log's name, unless it's needed to tell two logs apart.
-  log = if usage.is_in_several_folders { name.folder + name.stem } else { name.stem }
+  // One technician copies the log folder and another what's in it. So a log's name only has as
+  // much of the folder as is needed to tell two logs apart.
+  log = longest_tail(name.folder, usage.folder_tails) + name.stem
   number = name.number else return Slot { log, age: 0 }
   age = if usage.has_zero and usage.has_live_name { number + 1 } else { number }
   Slot { log, age, is_gzipped: name.is_gzipped }
