@@ -1,5 +1,5 @@
 // Groups the copies of a log by generation.
-import ./copies { LogCopy, find, is_in_order }
+import ./copies { LogCopy, is_in_order }
 import ./overlap
 
 // A grouping gives, for each copy, the position of the copy that stands for it in the history.
@@ -118,6 +118,14 @@ fn share_a_visit(copies: [LogCopy], longest: [Size], first: Size, second: Size) 
   any at in 0..copies.size { longest[at] == second and visits.has(copies[at].visit) }
 }
 
+// Whether the copy at `at + side` in the list has the very next number to the one at `at`.
+fn is_beside(copies: [LogCopy], at: Int, side: Int) -> Bool {
+  copies.get(at) is some(found)
+    and copies.get(at + side) is some(neighbor)
+    and neighbor.series == found.series
+    and found.age - neighbor.age == side
+}
+
 // A rotation keeps a log's files in order. So if two visits share a generation, their files under
 // the next number are the same too, even if those are too short or too repetitive to show it.
 // Returns such pairs that aren't joined yet.
@@ -125,20 +133,27 @@ fn pairs_by_position(copies: [LogCopy], longest: [Size]) -> List<(Int, Int)> {
   proved require rests_on_evidence(copies, longest)
   claim every (a, b) in result { is_supported(copies, a, b) }
 
-  generations = List.filled_by(copies.size, at => at).group_by(at => longest[at])
   var pairs = List<(Int, Int)>()
-  for at, found in copies {
-    for beside in [at - 1, at + 1] {
-      neighbor = copies.get(beside) else continue
-      if neighbor.series != found.series or (neighbor.age - found.age).abs() != 1 { continue }
-
-      for twin in generations[longest[beside]] {
-        age = copies[twin].age + found.age - neighbor.age
-        other = find(copies, copies[twin].series, age) else continue
-        prove 0 <= twin < copies.size and longest[twin] == longest[beside]
-        proof place_supports(copies, longest, at, other, beside, twin)
-        if longest[other] != longest[at] { pairs.push((at, other)) }
+  for side in [-1, 1] {
+    // For each generation, one copy of every generation that has been seen on this side of it.
+    var seen = List.filled(copies.size, List<Size>())
+    for at in 0..copies.size {
+      invariant seen.size == copies.size and every generation, others in seen {
+        every other in others {
+          is_beside(copies, other, side) and longest[other + side] == generation
+        }
       }
+
+      if not is_beside(copies, at, side) { continue }
+      edit others = seen[longest[at + side]]
+      if others.any(other => longest[other] == longest[at]) { continue }
+
+      for other in others {
+        proof place_supports(copies, longest, other, at, other + side, at + side)
+        pairs.push((other, at))
+      }
+
+      others.push(at)
     }
   }
 
