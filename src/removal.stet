@@ -19,9 +19,10 @@ fn changed(visit: io.Folder, path: Str) -> Problem {
 // arrives meanwhile stays, and so does its folder.
 pub fn remove_visit(unit: io.Folder, name: Str, history: Saved, recorded_as: Str) {
   // No file goes until the whole folder has been found to be recoverable.
-  claim before io.Folder.remove(_, _, _) {
+  claim before io.Folder.remove(folder, _, _) {
     last Saved.recover returned some(recovered)
-      and last visits.read returned found
+      and last visits.read(read_in, _) returned found
+      and read_in.name == folder.name
       and is_recoverable(found, recovered)
   }
 
