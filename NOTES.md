@@ -7,16 +7,37 @@ The brief is silent on these. Each has the answer that the program takes today.
   tried that number on a real unit's logs. Changing it loses nothing, since a unit's next merge
   works the joins out again from all its visits. A banner of four lines that has only ever been seen
   at the start of two copies does pass for proof, until a later visit shows it somewhere else. So do
-  readings that came again after a clock reset.
+  readings that came again after a clock reset. Only the rotated files right beside two copies can
+  speak against such a join, and not a live file, or one that's further off. If the units' banners
+  were known, their lines could be ruled out.
+- **Is an empty rotated file a quiet spell, or a copy that failed?** A quiet spell, so no gap is
+  marked. Nor is one if a file's only copy was cut just at the end of a line, or if no visit has yet
+  shown that the unit makes a NAME.0. If units only rotate full files, their size would tell.
+- **Is a name in two folders of one visit one log, or two?** Two. So if a technician brings both
+  p.log and log/p.log, or a unit moves its rotated files to old/, that log gets two histories, which
+  aren't joined or checked against each other for gaps. Taking them for one would mix real pairs,
+  such as modem/error.log and panel/error.log.
+- **Should a merge warn of a rotated file that it can't unpack?** It doesn't. A damaged .gz, or any
+  .xz or .bz2, is stored under other/ and none of its lines are in the log. If it's the oldest file,
+  no gap is marked either. A warning, or keeping the visit, would let someone copy it again.
+- **May a merge run while another user is copying a visit in?** It's taken that copies are made
+  under a hidden name. If not, a merge that isn't root can't see that a file is still open, and may
+  remove it before the rest arrives. Refusing other users' files would stop that, and shared use.
 - **What orders two stretches that don't overlap?** Their contents can't, and the unit's clock
-  mustn't. So the visit folders' names do, and the gap's mark says so.
+  mustn't. So the visit folders' names do, and the gap's mark says that it's a guess. A stretch is
+  kept in one part even across a skipped number, so a piece that belongs there, and that nothing
+  ties to it, comes before or after the whole stretch.
 - **What orders two different visits that were filed under one name?** The order in which they
   arrived, which becomes part of the later one's name, NAME~2. That's the one exception to rule 6.
   Sorting them by their contents would remove it, but would guess worse.
 - **Where does a unit's name come from?** From the folder that its visits are filed in. Nothing
-  checks that a visit was filed under the right unit.
+  checks that a visit was filed under the right unit. So naming a folder one level too high or too
+  low as the visits can merge and remove them under wrong names. They can be restored under those.
 - **Does a unit ever cut the start off a log?** The brief only has renaming, so two copies are only
   matched if they start alike.
+- **Do all units number their logs, and end lines with LF?** It's taken that they do. A name such as
+  p-2026.05.04.log is read as rotation 4, so such days come out backward. A log with no LF is never
+  joined.
 - **Does a unit ever rotate in the middle of a line?** It's taken not to, so a rotated file that
   stops there has lost its end, and a gap is marked. A unit that does would get needless marks.
 
