@@ -220,3 +220,49 @@ test "--keep leaves the folders, and a later merge removes them" with scenarios 
     expect files_below("in") == [] and whole_log() == a + b
   })
 }
+
+test "a rotated file that can't be unpacked is named, by merge and by status" with scenarios {
+  on_machine(() => {
+    add_visit("v1", ["a1\na2\na3\na4\n", "b1\nb2\nb3\nb4\n"])
+    write_file("in/u/v1/p.log.2.gz", "cut short")
+    write_file("in/u/v1/p.log.3.xz", "packed")
+    write_file("in/u/v1/notes.txt.gz", "not a log")
+    logs = """
+      u: p.log has 2 pieces, 24 bytes and 0 gaps
+      u: v1/p.log.2.gz can't be unpacked, so its lines may be missing
+      u: v1/p.log.3.xz can't be unpacked, so its lines may be missing
+
+      """
+    expect run_command("merge in h") == CommandResult { stdout: "u/v1: merged, removed\n{logs}" }
+    expect run_command("status h") == CommandResult { stdout: "u/v1: 5 files\n{logs}" }
+  })
+}
+
+test "such files are listed by visit and then by path, though another visit has a good copy"
+    with scenarios {
+  on_machine(() => {
+    packed = gzip.compress(a)
+    write_file("in/u/v10/p.log.1.gz", packed[..packed.size - 1])
+    expect run_command("merge in h").exit_code == 0
+
+    write_file("in/u/v10/p.log.1.gz", "")
+    write_file("in/u/v2/p.log.1.gz", packed)
+    for path in ["old/p.log.3.zst", "p.2.log.bz2", "old.log.1.xz"] {
+      write_file("in/u/v2/{path}", "packed")
+    }
+
+    expect run_command("merge in h") == CommandResult {
+      stdout: """
+        u/v2: merged, removed
+        u/v10: merged as v10~2, removed
+        u: p.log has 1 piece, 36 bytes and 0 gaps
+        u: v2/old.log.1.xz can't be unpacked, so its lines may be missing
+        u: v2/old/p.log.3.zst can't be unpacked, so its lines may be missing
+        u: v2/p.2.log.bz2 can't be unpacked, so its lines may be missing
+        u: v10/p.log.1.gz can't be unpacked, so its lines may be missing
+        u: v10~2/p.log.1.gz can't be unpacked, so its lines may be missing
+
+        """,
+    }
+  })
+}
