@@ -3,7 +3,7 @@ import gzip
 import server/scenarios {
   CommandResult, main_host, read_file, read_file_bytes, run_command, write_file,
 }
-import ./samples { lines }
+import ./samples { files_below, lines }
 import ./timeline { Gap }
 
 const a = lines("a", 9)
@@ -19,11 +19,6 @@ fn add_visit(name: Str, logs: [Text]) {
     age = logs.size - 1 - at
     write_file(if age == 0 { "in/u/{name}/p.log" } else { "in/u/{name}/p.log.{age}" }, text)
   }
-}
-
-fn files_below(folder: Str) -> List<Text> {
-  paths = main_host().edit_disk((edit disk) => disk.files.keys())
-  paths.filter(path => path.starts_with("{folder}/")).sorted()
 }
 
 // What `cat h/u/logs/p.log/*` prints.

@@ -1,4 +1,5 @@
-// Made-up logs for the other tests.
+// Made-up logs and other helpers for the tests.
+import server/scenarios { main_host }
 import ./copies { LogCopy }
 import ./history { Contents }
 
@@ -28,4 +29,10 @@ pub fn folder_with(files: [(Str, Str)]) -> Contents {
   var contents = Contents {}
   for (path, text) in files { contents.files[path] = copy text.bytes }
   contents
+}
+
+// Returns the paths of the files below a folder of the simulated machine.
+pub fn files_below(folder: Str) -> List<Text> {
+  paths = main_host().edit_disk((edit disk) => disk.files.keys())
+  paths.filter(path => path.starts_with("{folder}/")).sorted()
 }

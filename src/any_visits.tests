@@ -1,0 +1,69 @@
+// Takes drawn visits, with files of every kind of name, through the real main.
+import gzip
+import server/scenarios { main_host, read_file, read_file_bytes, run_command, write_file }
+import ./main
+import ./samples { files_below, lines }
+
+type Few<T> = List<T> where it.size <= 4
+
+// Each file's lines are its own, and start with its path.
+fn text_of(path: Str) -> Text { lines(path, 4) }
+
+table Rotated  | path: Str {
+  zero         | "p.log.0"
+  first        | "p.log.1"
+  first_again  | "p.1.log"
+  moved_first  | "old/p.log.1"
+  moved_second | "old/p.log.2"
+  bare         | "messages.1"
+}
+
+table Packer | suffix: Str | can_be_unpacked: Bool {
+  nothing    | ""          | true
+  whole_gzip | ".gz"       | true
+  cut_gzip   | ".gz"       | false
+  not_gzip   | ".gz"       | false
+  xz         | ".xz"       | false
+  bzip2      | ".bz2"      | false
+  zstd       | ".zst"      | false
+}
+
+fn pack(text: Str, packer: Packer) -> List<u8> {
+  packed = gzip.compress(text)
+  match packer {
+    :nothing | :not_gzip => copy text.bytes
+    :cut_gzip => copy packed[..packed.size / 2]
+    :whole_gzip | :xz | :bzip2 | :zstd => packed
+  }
+}
+
+test "a rotated file's lines are in its log, or it's named as one that can't be unpacked" (
+  visits: Few<Few<(Rotated, Packer)>>,
+) with scenarios {
+  set_time_limit(120s)
+  scenarios.run(main.main, autostart: false, () => {
+    write_file("in/u/first/p.log", "live\n")
+    var packers = Map<Text, Packer>()
+    for number, files in visits {
+      write_file("in/u/v{number}/p.log", "live\n")
+      for (rotated, packer) in files { packers["v{number}/{rotated.path}{packer.suffix}"] = packer }
+    }
+
+    for path, packer in packers { write_file("in/u/{path}", pack(text_of(path), packer)) }
+    merged = run_command("merge in h")
+    expect merged.exit_code == 0 and files_below("in") == []
+
+    pieces = files_below("h/u/logs").map(path => read_file(path))
+    var warnings = List<Text>()
+    for path in packers.keys().sorted() {
+      expect pieces.has(text_of(path)) == packers[path].can_be_unpacked
+      if not packers[path].can_be_unpacked {
+        warnings.push("u: {path} can't be unpacked, so its lines may be missing\n")
+      }
+    }
+
+    for printed in [merged.stdout, run_command("status h").stdout] {
+      expect printed.ends_with(warnings.join("")) and printed.count("unpacked") == warnings.size
+    }
+  })
+}
