@@ -17,9 +17,6 @@ The brief is silent on these. Each has the answer that the program takes today.
   p.log and log/p.log, or a unit moves its rotated files to old/, that log gets two histories, which
   aren't joined or checked against each other for gaps. Taking them for one would mix real pairs,
   such as modem/error.log and panel/error.log.
-- **Should a merge warn of a rotated file that it can't unpack?** It doesn't. A damaged .gz, or any
-  .xz or .bz2, is stored under other/ and none of its lines are in the log. If it's the oldest file,
-  no gap is marked either. A warning, or keeping the visit, would let someone copy it again.
 - **May a merge run while another user is copying a visit in?** It's taken that copies are made
   under a hidden name. If not, a merge that isn't root can't see that a file is still open, and may
   remove it before the rest arrives. Refusing other users' files would stop that, and shared use.
@@ -49,19 +46,22 @@ The brief is silent on these. Each has the answer that the program takes today.
 4. Pieces with too little overlap to prove a join stay separate.
 5. Wherever something may be missing between two pieces, a gap is marked.
 6. Neither the unit's clock nor the order in which visits reach the office changes a log's history.
+7. A rotated file's lines are in its log, or the file is named as one that can't be unpacked.
 
 ## Other rules
 - A file is a log if its name ends in .log, or if any visit has a numbered copy of it: NAME.2, or
-  NAME.2.log, .txt or .csv, each with or without .gz. A number has up to three digits, and a higher
-  one is older. If the unit has both NAME and NAME.0, then NAME.0 is the first rotated file.
+  NAME.2.log, .txt or .csv, each with or without .gz, .xz, .bz2 or .zst. A number has up to three
+  digits, and a higher one is older. If the unit has both NAME and NAME.0, then NAME.0 is the first
+  rotated file.
 - A log's folder inside the visit isn't part of its name, unless a visit has that name in two
   folders. Even then, the top folders that those share are left out.
 - If a visit has two files with one number, such as a.log.2 and a.log.2.gz, and one is the start of
   the other, they count as one. If they differ, each is placed by its contents alone, and is never
   folded into another file of that visit.
 - A rotated file is taken to be whole, unless some copy of it is longer or it stops in the middle of
-  a line. A .gz file that can't be unpacked is stored under other/, and counts as missing from its
-  log.
+  a line. One that can't be unpacked is stored under other/, and counts as missing from its log.
+- Files that can't be unpacked are listed by visit, as `status` orders those, and then by the bytes
+  of their paths, so p.log.10.xz comes before p.log.2.xz.
 - An empty live file makes no piece. An empty rotated file does.
 - No gap is marked before a log's first piece or after its last.
 - Copies that differ partway, as when a power cut lost the last lines, are both kept in full.

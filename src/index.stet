@@ -13,7 +13,16 @@ pub data Receipt { name: Text, folder_name: Text, folders: Set<Text>, files: Map
 // `gaps` goes by the path of each mark.
 pub data LogSummary { name: Text, pieces: Size = 0, bytes: Size = 0, gaps: Map<Text, Gap> = Map() }
 
-pub data Index { logs: List<LogSummary>, checksums: Map<Text, Text>, visits: List<Receipt> }
+pub data VisitFile { visit: Text, path: Text }
+
+// `unreadable` has the rotated files that can't be unpacked, by their visits' names and their
+// paths.
+pub data Index {
+  logs: List<LogSummary>,
+  unreadable: List<VisitFile> = [],
+  checksums: Map<Text, Text>,
+  visits: List<Receipt>,
+}
 
 pub Index is Json { is_saved = true }
 

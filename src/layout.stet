@@ -11,8 +11,8 @@ part proofs/layout
 import gzip
 import ./copies { LogCopy }
 import ./history { History, Visit }
-import ./index { Index, LogSummary, Receipt, Source, checksum }
-import ./names
+import ./index { Index, LogSummary, Receipt, Source, VisitFile, checksum }
+import ./names { Naming, Slot }
 import ./pool { Pool, Span }
 import ./timeline { Gap }
 
@@ -25,49 +25,83 @@ data LogFile { visit: Int, path: Text, text: Span, is_gzipped: Bool }
 // A log's files, by their series and their age.
 type LogFiles = Map<(Int, Int), LogFile>
 
-// Returns none if the file is damaged, as by a copy that was cut short. It's then stored like any
-// other file, and leaves a gap in its log.
+// The text of each rotated .gz file, by its bytes. It's none if the file is damaged, as by a copy
+// that was cut short.
+type Unpacked = Map<Span, Span?>
+
 fn unpack(edit pool: Pool, packed: Span) -> Span? {
   text = gzip.decompress(pool.bytes(packed)) catch _ { return none }
   pool.add(text)
 }
 
-// Returns a visit's files by log and age. `unpacked` saves unpacking one file for every visit.
-fn files_by_slot(
-  edit history: History,
-  naming: names.Naming,
-  visit: Int,
-  edit unpacked: Map<Span, Span?>,
-) -> Map<(Text, Int), List<LogFile>> {
+fn unpack_all(edit history: History, naming: Naming) -> Unpacked {
   claim history.extends(old history)
 
+  var unpacked: Unpacked = Map()
+  for visit in history.visits {
+    for path, span in visit.files {
+      if naming.slot(path)?.packing == :gzip and not unpacked.has(span) {
+        unpacked[span] = unpack(edit history.pool, span)
+      }
+    }
+  }
+
+  unpacked
+}
+
+// Returns none if the file can't be unpacked. It's then stored like any other file, and is missing
+// from its log.
+fn text_of(slot: Slot, bytes: Span, unpacked: Unpacked) -> Span? {
+  match slot.packing else return bytes {
+    :gzip => unpacked[bytes]
+    :xz | :bzip2 | :zstd => none
+  }
+}
+
+fn unreadable_files(visits: [Visit], naming: Naming, unpacked: Unpacked) -> List<VisitFile> {
+  var files = List<VisitFile>()
+  for visit in visits {
+    for path, span in visit.files {
+      if naming.slot(path) is some(slot) and text_of(slot, span, unpacked) is none {
+        files.push(VisitFile { visit: visit.name, path })
+      }
+    }
+  }
+
+  files.sorted_by(file => (names.sort_key(file.visit), file.path[..]))
+}
+
+// Returns a visit's files by log and age.
+fn files_by_slot(
+  history: History,
+  naming: Naming,
+  visit: Int,
+  unpacked: Unpacked,
+) -> Map<(Text, Int), List<LogFile>> {
   var slots = Map<(Text, Int), List<LogFile>>()
   for path, span in history.visits[visit].files {
-    names.Slot { log, age, is_gzipped } = naming.slot(path) else continue
-    if is_gzipped and not unpacked.has(span) { unpacked[span] = unpack(edit history.pool, span) }
-    text = if is_gzipped { unpacked[span] else continue } else { span }
+    slot = naming.slot(path) else continue
+    text = text_of(slot, span, unpacked) else continue
 
     // A live file with nothing in it yet would only make a piece of nothing.
-    if age == 0 and text.size == 0 { continue }
-    slots.get_or_insert((log, age), []).push(LogFile { visit, path, text, is_gzipped })
+    if slot.age == 0 and text.size == 0 { continue }
+    file = LogFile { visit, path, text, is_gzipped: slot.packing == :gzip }
+    slots.get_or_insert((slot.log, slot.age), []).push(file)
   }
 
   slots
 }
 
-fn log_files(edit history: History) -> Map<Text, LogFiles> {
-  claim history.extends(old history)
-
-  naming = history.naming()
+fn log_files(history: History, naming: Naming, unpacked: Unpacked) -> Map<Text, LogFiles> {
   by_name = List
     .filled_by(history.visits.size, visit => visit)
     .sorted_by(visit => names.sort_key(history.visits[visit].name))
 
-  var logs = Map<Text, LogFiles>(), unpacked = Map<Span, Span?>(), next_series = 0
+  var logs = Map<Text, LogFiles>(), next_series = 0
   for visit in by_name {
     series = next_series
     next_series += 1
-    for (log, age), rivals in files_by_slot(edit history, naming, visit, edit unpacked) {
+    for (log, age), rivals in files_by_slot(history, naming, visit, unpacked) {
       edit files = logs.get_or_insert(log, Map())
       longest = rivals.max_by(file => file.text.size) else panic("a slot has a file")
       text = history.pool.bytes(longest.text)
@@ -319,14 +353,17 @@ pub fn plan(edit history: History) -> Layout uses nothing {
   claim identical(result.index.checksums, checksums_of(result.files, history.pool))
 
   // Every piece of every log is a file, and so is every gap.
-  claim any log_files(unpacked) returned files_by_log {
-    history.pool.extends(unpacked.pool) and every name, files in files_by_log {
-      shows_log(result.files, history.pool, name, pieces_of(unpacked.pool, files))
+  claim any log_files(with_texts, _, _) returned files_by_log {
+    history.pool.extends(with_texts.pool) and every name, files in files_by_log {
+      shows_log(result.files, history.pool, name, pieces_of(with_texts.pool, files))
     }
   }
 
   var tree = Tree {}, visits = List<Receipt>()
-  files_by_log = log_files(edit history)
+  naming = history.naming()
+  unpacked = unpack_all(edit history, naming)
+  unreadable = unreadable_files(history.visits, naming, unpacked)
+  files_by_log = log_files(history, naming, unpacked)
   spec pool_before = history.pool
   logs = tree.add_logs(edit history.pool, files_by_log)
   spec files_before = tree.files
@@ -350,7 +387,7 @@ pub fn plan(edit history: History) -> Layout uses nothing {
   checksums = checksums_of(tree.files, history.pool)
 
   // Most of these visits' folders are long gone, so a mistake here couldn't be undone.
-  layout = Layout { files: tree.files, index: Index { logs, checksums, visits } }
+  layout = Layout { files: tree.files, index: Index { logs, unreadable, checksums, visits } }
   if not layout.keeps_every_visit(history) { panic("the new history would lose a visit") }
   layout
 }

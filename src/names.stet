@@ -1,10 +1,18 @@
 // What a file's name says about it: which log it belongs to, and how often it has been rotated.
 
+// How a rotated file is packed, by the end of its name.
+pub table Packing | suffix: Str {
+  gzip            | ".gz"
+  xz              | ".xz"
+  bzip2           | ".bz2"
+  zstd            | ".zst"
+}
+
 // A file's place in its visit. The live file's age is 0, and each rotation adds 1.
-pub data Slot { log: Text, age: Int, is_gzipped: Bool = false }
+pub data Slot { log: Text, age: Int, packing: Packing? = none }
 
 // The parts of a path. For var/power.log.2 they're "var/", "power.log" and 2.
-data Name { folder: Text, stem: Text, number: Int?, is_gzipped: Bool = false }
+data Name { folder: Text, stem: Text, number: Int?, packing: Packing? = none }
 
 // A longer number is a date or a serial number, and not a count of rotations.
 const max_digits = 3
@@ -24,14 +32,14 @@ fn cut_number(name: Str) -> (Str, Int)? {
 fn Name.of(path: Str) -> Name {
   start = if path.bytes.find_last('/') is some(slash) { slash + 1 } else { 0 }
   folder = path[..start]
-  file = path[start..].trim_suffix(".gz")
-  is_gzipped = path.ends_with(".gz")
-  if cut_number(file) is some((stem, number)) { return Name { folder, stem, number, is_gzipped } }
+  packing: Packing? = Packing.all.first_where(kind => path.ends_with(kind.suffix))
+  file = path[start..].trim_suffix(packing?.suffix else "")
+  if cut_number(file) is some((stem, number)) { return Name { folder, stem, number, packing } }
 
   if file.cut_last('.') is (rest, some(extension))
       and extensions.has(extension.lower_ascii())
       and cut_number(rest) is some((stem, number)) {
-    return Name { folder, stem: "{stem}.{extension}", number, is_gzipped }
+    return Name { folder, stem: "{stem}.{extension}", number, packing }
   }
 
   Name { folder, stem: path[start..], number: none }
@@ -108,7 +116,7 @@ pub fn Naming.slot(self, path: Str) -> Slot? {
   log = longest_tail(name.folder, usage.folder_tails) + name.stem
   number = name.number else return Slot { log, age: 0 }
   age = if usage.has_zero and usage.has_live_name { number + 1 } else { number }
-  Slot { log, age, is_gzipped: name.is_gzipped }
+  Slot { log, age, packing: name.packing }
 }
 
 // Sorts names as people do, with visit-2 before visit-10.

@@ -24,6 +24,7 @@ test "dates, versions and dots aren't rotations" {
 
 test "only a numbered file counts as a compressed log" {
   expect slots([["a.log.2.gz", "a.3.log.gz", "a.log.gz"]]) == ["a.log 2", "a.log 3", "not a log"]
+  expect slots([["a.log.2.xz", "a.3.log.bz2", "a.log.zst"]]) == ["a.log 2", "a.log 3", "not a log"]
 }
 
 test "the count may start from 0" {

@@ -26,4 +26,8 @@ pub fn describe_logs(unit: Str, index: Index) {
     say("{unit}: {log.name} has {pieces}, {bytes} and {log.gaps.size.with_noun("gap", "gaps")}")
     for path, gap in log.gaps { say("  {path}: {gap.reason}") }
   }
+
+  for file in index.unreadable {
+    say("{unit}: {file.visit}/{file.path} can't be unpacked, so its lines may be missing")
+  }
 }
