@@ -169,3 +169,85 @@ test "any visits can be laid out, and their order of arrival doesn't change the 
   backward.retain((path, _) => path.starts_with("logs/"))
   expect forward == backward
 }
+
+fn log_names(visits: [(Text, Contents)]) -> List<Text> {
+  var history = history_of(visits)
+  plan(edit history).index.logs.map(log => log.name)
+}
+
+test "files that the unit moved to old/ stay in their log" {
+  c = lines("c", 9)
+  tree = tree_of([
+    ("v1", folder_with([("p.log", lines("b", 4)), ("old/p.log.1", a)])),
+    ("v2", folder_with([("p.log", c), ("old/p.log.1", b), ("old/p.log.2", a)])),
+  ])
+
+  expect tree == Map.of_pairs([
+    ("logs/p.log/000001.log", a),
+    ("logs/p.log/000002.log", b),
+    ("logs/p.log/000003.log", c),
+  ])
+}
+
+test "a folder that was copied twice is one log, whose gap is marked" {
+  tree = tree_of([
+    ("v1", folder_with([("log/p.log", lines("a", 4))])),
+    ("v2", folder_with([("log/p.log", lines("a", 6)), ("log (copy)/p.log", a)])),
+    ("v3", folder_with([("p.log", b)])),
+  ])
+
+  expect tree == Map.of_pairs([
+    ("logs/p.log/000001.log", a),
+    ("logs/p.log/000002.gap", mark(:unjoined, "\n").utf8_lossy()),
+    ("logs/p.log/000003.log", b),
+    ("other/v2/log/p.log", lines("a", 6)),
+  ])
+}
+
+test "twins that differ, or share under four different whole lines, are separate logs" {
+  (first, second) = each(
+    (a, b),
+    (a + "x\n", a + "y\n"),
+    ("ok\n", "ok\nok\n"),
+    ("ok\n".repeat(9), "ok\n".repeat(9)),
+    (lines("a", 3), a),
+    (lines("a", 3) + "a 3", a),
+    ("", a),
+  )
+
+  // They're then told apart in every visit, even one that has them alike.
+  shown = folder_with([("modem/e.log", first), ("panel/e.log", second)])
+  alike = folder_with([("log/modem/e.log", a), ("log/panel/e.log", a)])
+  expect log_names([("v1", alike)]) == ["e.log"]
+  expect log_names([("v1", alike), ("v2", shown)]) == ["modem/e.log", "panel/e.log"]
+}
+
+test "twins are compared unpacked, and the lines of all of them count together" {
+  var files = folder_with([("x/p.log", "1\n2\n"), ("y/p.log", "1\n2\n"), ("x/p.log.1", "3\n4\n")])
+  files.files["y/p.log.1.gz"] = gzip.compress("3\n4\n5\n")
+  tree = tree_of([("v", files)])
+  expect tree["logs/p.log/000001.log"] == "3\n4\n5\n" and tree["logs/p.log/000002.log"] == "1\n2\n"
+}
+
+test "a file that can't be unpacked is nobody's twin" {
+  files = folder_with([("p.log.1", a), (each("old/p.log.1.gz", "old/p.log.1.xz"), "cut")])
+  expect log_names([("v", files)]) == ["p.log"]
+}
+
+test "a twin counts once, even if two files with its number differ" {
+  files = folder_with([("x/p.log.1", a + "x\n"), ("x/p.1.log", a + "y\n"), ("y/p.log.1", a)])
+  tree = tree_of([("v", files)])
+  expect tree.keys() == [
+    "logs/p.log/000001.log",
+    "logs/p.log/000002.gap",
+    "logs/p.log/000003.log",
+    "other/v/y/p.log.1",
+  ]
+}
+
+test "an unfinished copy of a visit doesn't split a log, whether it comes first or last" {
+  part = folder_with([("x/p.log", "1\n"), ("y/p.log", "1\n")])
+  whole = folder_with([("x/p.log", "1\n"), ("y/p.log", "1\n"), ("x/p.log.1", a), ("y/p.log.1", a)])
+  (first, second) = each((part, whole), (whole, part))
+  expect log_names([("v", first), ("v", second)]) == ["p.log"]
+}
