@@ -251,3 +251,100 @@ test "an unfinished copy of a visit doesn't split a log, whether it comes first 
   (first, second) = each((part, whole), (whole, part))
   expect log_names([("v", first), ("v", second)]) == ["p.log"]
 }
+
+table Place | folder: Str {
+  top       | ""
+  log       | "log/"
+  archive   | "log/old/"
+  duplicate | "log (copy)/"
+}
+
+type Age = Int where 0 <= it <= 2
+
+fn name_at(age: Age) -> Text {
+  if age == 0 { "p.log" } else { "p.log.{age}" }
+}
+
+fn logs_of(visits: [(Text, Contents)]) -> Map<Text, Text> {
+  var tree = tree_of(visits)
+  tree.retain((path, _) => path.starts_with("logs/"))
+  tree
+}
+
+// Each visit has a generation under each number, in some folder, and maybe part of it in another.
+test "a log's history is the same, whichever folders its files were moved or copied to" (
+  drawn: List<Map<Age, (Age, Place, Place?)>>,
+) {
+  var tidy = List<(Text, Contents)>(), scattered = List<(Text, Contents)>()
+  for number, files in drawn {
+    var together = Contents {}, apart = Contents {}
+    for age, (generation, place, second_place) in files {
+      if second_place is some(other) {
+        apart.files[other.folder + name_at(age)] = lines("g{generation}", 4).into_bytes()
+      }
+
+      apart.files[place.folder + name_at(age)] = lines("g{generation}", 6).into_bytes()
+      together.files[name_at(age)] = lines("g{generation}", 6).into_bytes()
+    }
+
+    tidy.push(("v{number}", together))
+    scattered.push(("v{number}", apart))
+  }
+
+  expect logs_of(scattered) == logs_of(tidy)
+}
+
+table Twin   | text: Str {
+  nothing    | ""
+  two        | "1\n2\n"
+  cut        | "1\n2\n3\n4"
+  four       | "1\n2\n3\n4\n"
+  five       | "1\n2\n3\n4\n5\n"
+  other_five | "1\n2\n3\n4\n6\n"
+  repeats    | "1\n2\n1\n2\n1\n2\n"
+  other_two  | "a\nb\n"
+}
+
+type Spelling = plain | gzipped
+
+// The rule for twins as README.md words it, tried on every pair of files.
+fn shows_separate_logs(files: Map<(Place, Age, Spelling), Twin>) -> Bool {
+  var has_twins = false, shared = Set<Text>()
+  for (place, age, _), one in files {
+    for (other_place, other_age, _), other in files {
+      if place == other_place or age != other_age { continue }
+      has_twins = true
+      if not one.text.starts_with(other.text) and not other.text.starts_with(one.text) {
+        return true
+      }
+
+      for line in one.text.lines() {
+        if one.text.contains("{line}\n") and other.text.contains("{line}\n") { shared.add(line) }
+      }
+    }
+  }
+
+  has_twins and shared.size < 4
+}
+
+test "a visit's folders tell logs apart just when its twins show that" (
+  drawn: Map<(Place, Age, Spelling), Twin>,
+) {
+  var files = drawn, contents = Contents {}
+  files.retain(((_, age, spelling), _) => age > 0 or spelling is :plain)
+  for (place, age, spelling), twin in files {
+    match spelling {
+      :plain => contents.files[place.folder + name_at(age)] = copy twin.text.bytes
+      :gzipped => contents.files["{place.folder}{name_at(age)}.gz"] = gzip.compress(twin.text)
+    }
+  }
+
+  // Each folder gets an old file with no twin, so that each of its logs has a piece.
+  places = Set.of(files.map(((place, _, _), _) => place))
+  for place in places {
+    contents.files["{place.folder}p.log.{Int(place) + 5}"] = copy a.bytes
+  }
+
+  expected = if shows_separate_logs(files) { places.size } else { min(places.size, 1) }
+  expect log_names([("v", contents)]).size == expected
+}
