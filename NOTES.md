@@ -13,10 +13,6 @@ The brief is silent on these. Each has the answer that the program takes today.
 - **Is an empty rotated file a quiet spell, or a copy that failed?** A quiet spell, so no gap is
   marked. Nor is one if a file's only copy was cut just at the end of a line, or if no visit has yet
   shown that the unit makes a NAME.0. If units only rotate full files, their size would tell.
-- **Is a name in two folders of one visit one log, or two?** Two. So if a technician brings both
-  p.log and log/p.log, or a unit moves its rotated files to old/, that log gets two histories, which
-  aren't joined or checked against each other for gaps. Taking them for one would mix real pairs,
-  such as modem/error.log and panel/error.log.
 - **May a merge run while another user is copying a visit in?** It's taken that copies are made
   under a hidden name. If not, a merge that isn't root can't see that a file is still open, and may
   remove it before the rest arrives. Refusing other users' files would stop that, and shared use.
@@ -53,9 +49,11 @@ The brief is silent on these. Each has the answer that the program takes today.
   NAME.2.log, .txt or .csv, each with or without .gz, .xz, .bz2 or .zst. A number has up to three
   digits, and a higher one is older. If the unit has both NAME and NAME.0, then NAME.0 is the first
   rotated file.
-- A log's folder inside the visit isn't part of its name, unless a visit has that name in two
-  folders. Even then, the top folders that those share are left out.
-- If a visit has two files with one number, such as a.log.2 and a.log.2.gz, and one is the start of
+- A log's folder inside the visit isn't part of its name, unless some visit shows separate logs of
+  that name, as README.md describes. Even then, the top folders that those share are left out.
+- A file that can't be unpacked is nobody's twin. An empty file can be one, and shares no line.
+- A visit shows no separate logs if a later one under the same name has all that it holds.
+- If a folder has two files with one number, such as a.log.2 and a.log.2.gz, and one is the start of
   the other, they count as one. If they differ, each is placed by its contents alone, and is never
   folded into another file of that visit.
 - A rotated file is taken to be whole, unless some copy of it is longer or it stops in the middle of

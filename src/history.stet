@@ -57,6 +57,20 @@ pub fn History.admit(edit self, folder_name: Str, take contents: Contents) -> Ad
   Admission { name, is_new: true }
 }
 
+// Whether a later visit was filed under this one's name with all that it holds, as when a copy is
+// merged before it's finished. Had they come the other way round, this one wouldn't be recorded.
+pub fn History.is_superseded(self, position: Int) -> Bool {
+  visit = @visits[position]
+  @visits[position + 1..].any(later => {
+    later.folder_name == visit.folder_name
+      and later.folders.has_all(visit.folders)
+      and visit.files.all((path, span) => {
+        later.files.get(path) is some(other) and @pool.bytes(other) == @pool.bytes(span)
+      })
+  })
+}
+
+// What the files' names show. It doesn't yet tell logs apart by their folders.
 pub fn History.naming(self) -> Naming {
   var naming = Naming.new()
   for visit in @visits { naming.learn(visit.files.keys()) }

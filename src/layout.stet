@@ -15,6 +15,7 @@ import ./index { Index, LogSummary, Receipt, Source, VisitFile, checksum }
 import ./names { Naming, Slot }
 import ./pool { Pool, Span }
 import ./timeline { Gap }
+import ./twins { LogText }
 
 pub data Layout { files: Map<Text, Span>, index: Index }
 
@@ -71,6 +72,29 @@ fn unreadable_files(visits: [Visit], naming: Naming, unpacked: Unpacked) -> List
   files.sorted_by(file => (names.sort_key(file.visit), file.path[..]))
 }
 
+// Returns `by_stem`, having taught it the folders of each visit that shows separate logs.
+fn with_separate_logs(history: History, by_stem: Naming, unpacked: Unpacked) -> Naming {
+  var naming = by_stem
+  for position, visit in history.visits {
+    var folders = Map<Text, Set<Text>>(), texts = Map<Text, List<LogText>>()
+    for path, span in visit.files {
+      slot = by_stem.slot(path) else continue
+      folder = names.folder_of(path)
+      folders.get_or_insert(slot.log, Set()).add(folder)
+      text = history.pool.bytes(text_of(slot, span, unpacked) else continue)
+      texts.get_or_insert(slot.log, []).push(LogText { folder, age: slot.age, text })
+    }
+
+    for stem, files in texts {
+      if twins.show_separate_logs(files) and not history.is_superseded(position) {
+        naming.tell_apart(stem, folders[stem])
+      }
+    }
+  }
+
+  naming
+}
+
 // Returns a visit's files by log and age.
 fn files_by_slot(
   history: History,
@@ -113,6 +137,10 @@ fn log_files(history: History, naming: Naming, unpacked: Unpacked) -> Map<Text, 
       // a.log.2 and a.log.2.gz differ, so one was left behind, and neither's number can be
       // believed. Each is a series of its own, which only its contents can place.
       for file in rivals {
+        // A twin in another folder still counts once, as the longest.
+        is_twin = names.folder_of(file.path) != names.folder_of(longest.path)
+        if is_twin and text.starts_with(history.pool.bytes(file.text)) { continue }
+
         files[(next_series, age)] = file
         next_series += 1
       }
@@ -363,7 +391,7 @@ pub fn plan(edit history: History) -> Layout uses nothing {
   naming = history.naming()
   unpacked = unpack_all(edit history, naming)
   unreadable = unreadable_files(history.visits, naming, unpacked)
-  files_by_log = log_files(history, naming, unpacked)
+  files_by_log = log_files(history, with_separate_logs(history, naming, unpacked), unpacked)
   spec pool_before = history.pool
   logs = tree.add_logs(edit history.pool, files_by_log)
   spec files_before = tree.files

@@ -164,10 +164,7 @@ test "any visits can be laid out, and their order of arrival doesn't change the 
   folders: List<Map<FileName, Wording>>,
 ) {
   visits = visits_with(folders)
-  var forward = tree_of(visits), backward = tree_of(visits.reversed())
-  forward.retain((path, _) => path.starts_with("logs/"))
-  backward.retain((path, _) => path.starts_with("logs/"))
-  expect forward == backward
+  expect logs_of(visits) == logs_of(visits.reversed())
 }
 
 fn log_names(visits: [(Text, Contents)]) -> List<Text> {

@@ -29,9 +29,14 @@ fn cut_number(name: Str) -> (Str, Int)? {
   (stem, try digits.parse_digits(10))
 }
 
+// Returns "var/" for var/power.log, and "" for power.log.
+pub fn folder_of(path: Str) -> Str {
+  if path.bytes.find_last('/') is some(slash) { path[..slash + 1] } else { "" }
+}
+
 fn Name.of(path: Str) -> Name {
-  start = if path.bytes.find_last('/') is some(slash) { slash + 1 } else { 0 }
-  folder = path[..start]
+  folder = folder_of(path)
+  start = folder.size
   packing: Packing? = Packing.all.first_where(kind => path.ends_with(kind.suffix))
   file = path[start..].trim_suffix(packing?.suffix else "")
   if cut_number(file) is some((stem, number)) { return Name { folder, stem, number, packing } }
@@ -74,8 +79,8 @@ fn distinct_tails(folders: Set<Text>) -> Set<Text> {
   }
 }
 
-// What the visits show about the files that have one stem. If a visit has it in several folders,
-// `folder_tails` has the ends that tell those apart.
+// What the visits show about the files that have one stem. If a visit shows that they're separate
+// logs, `folder_tails` has the ends of the folders that tell those apart.
 type Usage {
   has_live_name: Bool = false,
   has_number: Bool = false,
@@ -91,18 +96,17 @@ pub fn Naming.new() -> Naming { Naming {} }
 
 // Takes in the paths of one visit's files.
 pub fn Naming.learn(edit self, paths: [Text]) {
-  var folders_by_stem = Map<Text, Set<Text>>()
   for path in paths {
     name = Name.of(path)
     edit usage = @usages.get_or_insert(name.stem, Usage {})
     if name.number is none { usage.has_live_name = true } else { usage.has_number = true }
     if name.number == 0 { usage.has_zero = true }
-    folders_by_stem.get_or_insert(name.stem, Set()).add(name.folder)
   }
+}
 
-  for stem, folders in folders_by_stem {
-    if folders.size > 1 { @usages[stem].folder_tails.add_all(distinct_tails(folders)) }
-  }
+// Takes it that the files of a learned stem are a separate log in each of one visit's `folders`.
+pub fn Naming.tell_apart(edit self, stem: Str, folders: Set<Text>) {
+  @usages[stem].folder_tails.add_all(distinct_tails(folders))
 }
 
 // Returns none for a file that isn't a log.

@@ -1,7 +1,14 @@
-// Returns the slot of each file in the last visit, as "log age".
+// Returns the slot of each file in the last visit, as "log age". A visit that has a.log in several
+// folders is taken to show separate logs.
 fn slots(visits: [List<Text>]) -> List<Text> {
   var naming = Naming.new()
-  for paths in visits { naming.learn(paths) }
+  for paths in visits {
+    naming.learn(paths)
+    folders =
+      Set.of(paths.filter(path => path.ends_with("a.log")).map(path => Text(folder_of(path))))
+    if folders.size > 1 { naming.tell_apart("a.log", folders) }
+  }
+
   visits[visits.size - 1].map(path => {
     if naming.slot(path) is some(slot) { "{slot.log} {slot.age}" } else { "not a log" }
   })
@@ -32,9 +39,10 @@ test "the count may start from 0" {
   expect slots([["m.0", "m.1"]]) == ["m 0", "m 1"]
 }
 
-test "folders only count where one visit has the name twice" {
+test "folders only count where a visit shows separate logs" {
   expect slots([["a.log"], ["var/a.log", "var/a.log.1"]]) == ["a.log 0", "a.log 1"]
-  expect slots([["x/a.log", "y/a.log.1"], ["x/a.log"]]) == ["x/a.log 0"]
+  expect slots([["x/a.log", "y/a.log.1"], ["x/a.log"]]) == ["a.log 0"]
+  expect slots([["x/a.log", "y/a.log"], ["x/a.log"]]) == ["x/a.log 0"]
 }
 
 type Folder = log | modem | panel
@@ -55,7 +63,7 @@ test "a log's name doesn't depend on the folder that a technician copied it into
     == slots(plain + [paths_in("", last)])
 }
 
-test "files that one visit has in different folders are never taken for one log" (
+test "the folders of a visit that shows separate logs are never taken for one log" (
   visits: List<Set<List<Folder>>>,
   last: Set<List<Folder>>,
 ) {
