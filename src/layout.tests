@@ -345,3 +345,11 @@ test "a visit's folders tell logs apart just when its twins show that" (
   expected = if shows_separate_logs(files) { places.size } else { min(places.size, 1) }
   expect log_names([("v", contents)]).size == expected
 }
+
+test "each dated file is a log of its own" {
+  tree = tree_of([("v", folder_with([("p-2026.05.04.log", a), ("p-2026.05.05.log", b)]))])
+  expect tree == Map.of_pairs([
+    ("logs/p-2026.05.04.log/000001.log", a),
+    ("logs/p-2026.05.05.log/000001.log", b),
+  ])
+}
