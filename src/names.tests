@@ -29,6 +29,38 @@ test "dates, versions and dots aren't rotations" {
   expect slots([[path]]) == ["not a log"]
 }
 
+type Year = Int where 0 <= it <= 9999
+type TwoDigits = Int where 0 <= it <= 99
+
+test "however a date is written, it's part of a log's name, and never a rotation's number" (
+  year: Year,
+  month: TwoDigits,
+  day: TwoDigits,
+) {
+  parts: List<Text> = [year.zero_pad(4), month.zero_pad(2), day.zero_pad(2)]
+  for separator in [".", "-", "_", ""] {
+    for before in ["", "p-", "p.", "é", "p.log."] {
+      name = "{before}{parts.join(separator)}"
+      expect slots([["{name}.log"]]) == ["{name}.log 0"]
+      expect slots([["{name}.log.2", "{name}.3.log.gz"]]) == ["{name}.log 2", "{name}.log 3"]
+      expect slots([[name, "{name}.gz", "{name}.csv"]]).all(slot => slot == "not a log")
+    }
+  }
+}
+
+test "a number that only looks a little like the end of a date is still a rotation's" {
+  (stem, digits) = each(
+    ("p-2026.05", "4"),
+    ("p-2026.05", "004"),
+    ("p-2026.5", "04"),
+    ("p-026.05", "04"),
+    ("p-2026-05", "04"),
+    ("p-2026.ab", "04"),
+    ("05", "04"),
+  )
+  expect slots([["{stem}.{digits}.log"]]) == ["{stem}.log 4"]
+}
+
 test "only a numbered file counts as a compressed log" {
   expect slots([["a.log.2.gz", "a.3.log.gz", "a.log.gz"]]) == ["a.log 2", "a.log 3", "not a log"]
   expect slots([["a.log.2.xz", "a.3.log.bz2", "a.log.zst"]]) == ["a.log 2", "a.log 3", "not a log"]
