@@ -28,9 +28,7 @@ The brief is silent on these. Each has the answer that the program takes today.
   low as the visits can merge and remove them under wrong names. They can be restored under those.
 - **Does a unit ever cut the start off a log?** The brief only has renaming, so two copies are only
   matched if they start alike.
-- **Do all units number their logs, and end lines with LF?** It's taken that they do. A name such as
-  p-2026.05.04.log is read as rotation 4, so such days come out backward. A log with no LF is never
-  joined.
+- **Do all units end lines with LF?** It's taken that they do. A log with no LF is never joined.
 - **Does a unit ever rotate in the middle of a line?** It's taken not to, so a rotated file that
   stops there has lost its end, and a gap is marked. A unit that does would get needless marks.
 
@@ -49,6 +47,8 @@ The brief is silent on these. Each has the answer that the program takes today.
   NAME.2.log, .txt or .csv, each with or without .gz, .xz, .bz2 or .zst. A number has up to three
   digits, and a higher one is older. If the unit has both NAME and NAME.0, then NAME.0 is the first
   rotated file.
+- A number that ends a date, which is four digits, two and two with dots between, isn't a
+  rotation's, whatever comes before the date. So p-2026.05.04.log is a log of its own.
 - A log's folder inside the visit isn't part of its name, unless some visit shows separate logs of
   that name, as README.md describes. Even then, the top folders that those share are left out.
 - A file that can't be unpacked is nobody's twin. An empty file can be one, and shares no line.

@@ -20,13 +20,20 @@ const max_digits = 3
 // The number may come before one of these, as in power.2.log.
 const extensions: List<Text> = ["log", "txt", "csv"]
 
+// Whether it ends in a date such as 2026.05.04.
+fn ends_in_a_date(name: Str) -> Bool {
+  shape = "0000.00.00".bytes
+  name.bytes.last_items(shape.size).map(byte => if byte.is_digit() { '0' } else { byte }) == shape
+}
+
 // Splits "power.log.2" into "power.log" and 2.
 fn cut_number(name: Str) -> (Str, Int)? {
   (stem, some(digits)) = name.cut_last('.') else return none
 
   // The stem names a folder in the history, which "", "." and ".." can't.
   if digits.size > max_digits or stem.bytes.all(byte => byte == '.') { return none }
-  (stem, try digits.parse_digits(10))
+  number = try digits.parse_digits(10)
+  if ends_in_a_date(name) { none } else { (stem, number) }
 }
 
 // Returns "var/" for var/power.log, and "" for power.log.
