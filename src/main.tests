@@ -1,5 +1,7 @@
 // These tests run the real main on a simulated machine.
+import file_details
 import gzip
+import io
 import server/scenarios {
   CommandResult, main_host, read_file, read_file_bytes, run_command, write_file,
 }
@@ -258,6 +260,26 @@ test "such files are listed by visit and then by path, though another visit has 
         u: v10~2/p.log.1.gz can't be unpacked, so its lines may be missing
 
         """,
+    }
+  })
+}
+
+// Moves a file or a folder to /here/moved, and leaves a link to `target` in its place.
+fn move_and_link(path: Path, target: Path) {
+  main_host().run_function(() => {
+    io.rename(path, "moved")
+    file_details.make_symlink(target, path)
+  })
+}
+
+test "status names a unit that's a link, and goes on with the rest" with scenarios {
+  on_machine(() => {
+    for unit in ["u", "w"] { write_file("in/{unit}/v1/p.log", a) }
+    expect run_command("merge in h").exit_code == 0
+    move_and_link("h/u", "/here/moved")
+    expect run_command("status h") == CommandResult {
+      ..trouble(1, "u didn't pass its check: \"h/u\": it's a symbolic link, which isn't followed"),
+      stdout: "w/v1: 1 file\nw: p.log has 1 piece, 36 bytes and 0 gaps\n",
     }
   })
 }
