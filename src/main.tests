@@ -5,6 +5,7 @@ import io
 import server/scenarios {
   CommandResult, main_host, read_file, read_file_bytes, run_command, write_file,
 }
+import system
 import ./samples { files_below, lines }
 import ./timeline { Gap }
 
@@ -281,5 +282,26 @@ test "status names a unit that's a link, and goes on with the rest" with scenari
       ..trouble(1, "u didn't pass its check: \"h/u\": it's a symbolic link, which isn't followed"),
       stdout: "w/v1: 1 file\nw: p.log has 1 piece, 36 bytes and 0 gaps\n",
     }
+  })
+}
+
+test "whatever part of a history becomes a link, and wherever that leads, status says so"
+    with scenarios {
+  on_machine(() => {
+    add_visit("v1", [a])
+    write_file("in/u/v1/conf", "id=7")
+    expect run_command("merge in h").exit_code == 0
+
+    part = each(folders_from("h")[1..] + files_below("h"))
+    target: Path = match each(0..3) {
+      0 => "/here/moved"
+      1 => "/here/nowhere"
+      else => "/dev/null"
+    }
+
+    move_and_link(system.any_path(part), target)
+    checked = run_command("status h")
+    expect checked.exit_code == 1 and checked.stdout == ""
+    expect checked.stderr.starts_with("loghistory: u didn't pass its check: ")
   })
 }
