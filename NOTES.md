@@ -77,4 +77,6 @@ The brief is silent on these. Each has the answer that the program takes today.
   needs a new folder, and works as long as the index and that visit's own files are undamaged.
 - A unit whose history is damaged, or has a file that someone added, isn't merged until that's
   mended.
+- A unit whose history is a link isn't merged or restored. `status` takes any link in HISTORY for
+  such a unit, wherever it leads, unless it's hidden. It names it as trouble, and goes on.
 - Runs that share a folder wait for each other, by an flock on it. A backup can take the same lock.

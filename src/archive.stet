@@ -54,8 +54,9 @@ fn Archive.names_set_aside(self) -> List<Text> {
   @root.list_names(aside) catch io.Error { reason: :missing, .. } { [] }
 }
 
+// A link may stand for a unit that was moved, so it's listed too, though `unit` refuses it.
 pub fn Archive.unit_names(self) -> List<Text> {
-  units = Set.of(visits.folder_names(@root) + @names_set_aside())
+  units = Set.of(visits.folder_names(@root, with_links: true) + @names_set_aside())
   units.keys().sorted_by(name => names.sort_key(name))
 }
 

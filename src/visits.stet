@@ -9,9 +9,9 @@ import ./saved
 pub data Listing { folders: Set<Text> = Set(), files: List<Text> = [], others: List<Text> = [] }
 
 // Returns the folders in `parent`. A hidden one may be a copy that isn't finished.
-pub fn folder_names(parent: io.Folder) -> List<Text> {
+pub fn folder_names(parent: io.Folder, with_links: Bool = false) -> List<Text> {
   parent.list()
-    .filter(entry => entry.stat.kind is :folder)
+    .filter(entry => entry.stat.kind is :folder or (with_links and entry.stat.kind is :link))
     .map(entry => entry.name)
     .filter(name => not name.starts_with(".") and name != "lost+found")
     .sorted_by(name => names.sort_key(name))
