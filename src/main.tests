@@ -305,3 +305,43 @@ test "whatever part of a history becomes a link, and wherever that leads, status
     expect checked.stderr.starts_with("loghistory: u didn't pass its check: ")
   })
 }
+
+test "a log whose name is that of another log's piece is merged like any other" with scenarios {
+  on_machine(() => {
+    write_file("in/u/v1/a.log/000001.log", "a1\na2\na3\na4\n")
+    write_file("in/u/v1/y/000001.log", "b1\nb2\nb3\nb4\nb5\n")
+    write_file("in/u/v2/a.log", "c1\nc2\nc3\nc4\nc5\nc6\n")
+    expect run_command("merge in h") == CommandResult {
+      stdout: """
+        u/v1: merged, removed
+        u/v2: merged, removed
+        u: a.log has 1 piece, 18 bytes and 0 gaps
+        u: a.log/000001.log has 1 piece, 12 bytes and 0 gaps
+        u: y/000001.log has 1 piece, 15 bytes and 0 gaps
+
+        """,
+    }
+
+    expect run_command("restore h u v1 out") == CommandResult {}
+    expect read_file("out/a.log/000001.log") == "a1\na2\na3\na4\n"
+  })
+}
+
+test "the longest name that a folder can have may be used again" with scenarios {
+  on_machine(() => {
+    name = "x".repeat(255)
+    add_visit(name, ["a1\na2\na3\na4\n"])
+    expect run_command("merge in h") == CommandResult {
+      stdout: "u/{name}: merged, removed\nu: p.log has 1 piece, 12 bytes and 0 gaps\n",
+    }
+
+    add_visit(name, ["a1\na2\na3\na4\na5\na6\n"])
+    write_file("in/u/{name}/note.txt", "new fuse\n")
+    expect run_command("merge in h") == CommandResult {
+      stdout: "u/{name}: merged as {name}~2, removed\nu: p.log has 1 piece, 18 bytes and 0 gaps\n",
+    }
+
+    expect run_command("restore h u {name}~2 out") == CommandResult {}
+    expect read_file("out/note.txt") == "new fuse\n"
+  })
+}
