@@ -67,3 +67,55 @@ test "a rotated file's lines are in its log, or it's named as one that can't be 
     }
   })
 }
+
+// Names that the history gives to its own files, and one that's as long as a name can be.
+table Word     | name: Text {
+  piece        | "000001.log"
+  later_piece  | "000003.log"
+  mark         | "000002.gap"
+  rotated_mark | "000002.gap.1"
+  longest      | "x".repeat(251) + ".log"
+}
+
+// Their numbers, as in v~2, take two bytes or more.
+table VisitName | folder: Text {
+  short         | "v"
+  numbered      | "v~2"
+  just_fits     | "x".repeat(253)
+  too_long      | "x".repeat(254)
+  longest       | "é".repeat(127) + "x"
+}
+
+type Words = List<Word> where 1 <= it.size <= 3
+
+test "whatever a visit and its files are called, it's merged, and can be restored" (
+  visits: Few<(VisitName, Words)>,
+) with scenarios {
+  set_time_limit(120s)
+  scenarios.run(main.main, autostart: false, () => {
+    var merged = List<(Text, List<Text>)>()
+
+    // Each comes twice, with other lines, which reuses its name and makes a gap in each log.
+    for (visit, words) in visits + visits {
+      // A twin that differs makes the folders part of the log's name.
+      (odd, twin) = (words.map(word => word.name).join("/"), "y/{words[words.size - 1].name}")
+      paths: List<Text> = [odd, twin, "p.log", "note"]
+      for path in paths {
+        write_file("in/u/{visit.folder}/{path}", "{merged.size} {path}\n")
+      }
+
+      result = run_command("merge in h")
+      expect result.exit_code == 0 and files_below("in") == []
+      outcome = result.stdout.cut(',').0
+      merged.push((outcome.cut_text("merged as ").1 else visit.folder, paths))
+    }
+
+    for number, (name, paths) in merged {
+      expect run_command("restore h u {name} out{number}").exit_code == 0
+      expect files_below("out{number}").size == paths.size
+      for path in paths {
+        expect read_file("out{number}/{path}") == "{number} {path}\n"
+      }
+    }
+  })
+}
