@@ -4,11 +4,14 @@
 //     logs/LOG/000002.gap   the mark of a gap
 //     other/VISIT/PATH      a file that no piece holds, under the first visit that had it
 //
+// A name that wouldn't fit there goes elsewhere, by `log_folder` and `visit_folder`.
+//
 // It's worked out afresh from all the visits each time, so a late visit can close a gap, or show
 // that a join was wrong.
 part proofs/layout
 
 import gzip
+import system
 import ./copies { LogCopy }
 import ./history { History, Visit }
 import ./index { Index, LogSummary, Receipt, Source, VisitFile, checksum }
@@ -207,22 +210,42 @@ spec fn files_for(pieces: [Piece], count: Int) -> Int {
   count + pieces[..count].count(piece => piece.gap_before is not none)
 }
 
-spec fn is_numbered(path: Str, log: Str, number: Int, extension: Str) -> Bool {
-  path == "logs/{log}/" + zero_padded(number, 6) + ".{extension}"
+// Whether a piece or a mark may have this name.
+fn looks_numbered(name: Str) -> Bool {
+  name.cut('.') is (digits, some("log" | "gap"))
+    and digits.size >= 6
+    and digits.bytes.all(byte => byte.is_digit())
+}
+
+// The log a.log/000001.log can't have its folder in logs/ if there's a log a.log, whose piece has
+// that path. It goes in logs-2/, by the number of parts in its name, so no log there is in another.
+fn log_folder(name: Str, files_by_log: Map<Text, LogFiles>) -> Text {
+  parts = name.split('/').list()
+  is_in_the_way = any at in 1..parts.size {
+    looks_numbered(parts[at]) and files_by_log.has(parts[..at].join("/"))
+  }
+
+  if is_in_the_way { "logs-{parts.size}/{name}" } else { "logs/{name}" }
+}
+
+spec fn is_numbered(path: Str, folder: Str, number: Int, extension: Str) -> Bool {
+  path == "{folder}/" + zero_padded(number, 6) + ".{extension}"
 }
 
 // Whether a piece is the file with this number, and its gap is marked by the file before.
 spec fn shows_piece(
   files: Map<Text, Span>,
   pool: Pool,
-  log: Str,
+  folder: Str,
   number: Int,
   piece: Piece,
 ) -> Bool {
-  (any path, span in files { is_numbered(path, log, number, "log") and span == piece.text })
+  (any path, span in files {
+    is_numbered(path, folder, number, "log") and span == piece.text
+  })
     and if piece.gap_before is some(gap) {
       any path, span in files {
-        is_numbered(path, log, number - 1, "gap")
+        is_numbered(path, folder, number - 1, "gap")
           and pool.has(span)
           and is_mark(pool.bytes(span), gap)
       }
@@ -230,10 +253,10 @@ spec fn shows_piece(
 }
 
 // Whether a log's pieces and gaps are all among the files, numbered in order from 1.
-spec fn shows_log(files: Map<Text, Span>, pool: Pool, log: Str, pieces: [Piece]) -> Bool {
+spec fn shows_log(files: Map<Text, Span>, pool: Pool, folder: Str, pieces: [Piece]) -> Bool {
   opaque
   every at, piece in pieces {
-    shows_piece(files, pool, log, files_for(pieces, at + 1), piece)
+    shows_piece(files, pool, folder, files_for(pieces, at + 1), piece)
   }
 }
 
@@ -244,17 +267,17 @@ type Tree {
 }
 
 // Returns the new file's path.
-fn Tree.add_numbered(edit self, log: Str, number: Int, extension: Str, text: Span) -> Text {
-  claim is_numbered(result, log, number, extension) and @files.get(result) == text
+fn Tree.add_numbered(edit self, folder: Str, number: Int, extension: Str, text: Span) -> Text {
+  claim is_numbered(result, folder, number, extension) and @files.get(result) == text
   claim has_all(@files, old @files)
 
-  path = "logs/{log}/{number.zero_pad(6)}.{extension}"
+  path = "{folder}/{number.zero_pad(6)}.{extension}"
   if @files.put(path, text) is not none { panic("two files of the history have one name") }
   path
 }
 
-fn Tree.add_log(edit self, edit pool: Pool, name: Str, pieces: [Piece]) -> LogSummary {
-  claim shows_log(@files, pool, name, pieces)
+fn Tree.add_log(edit self, edit pool: Pool, name: Str, folder: Str, pieces: [Piece]) -> LogSummary {
+  claim shows_log(@files, pool, folder, pieces)
   claim has_all(@files, old @files) and pool.extends(old pool)
 
   var log = LogSummary { name }, number = 0
@@ -262,17 +285,17 @@ fn Tree.add_log(edit self, edit pool: Pool, name: Str, pieces: [Piece]) -> LogSu
     invariant number == files_for(pieces, at)
     invariant has_all(@files, old @files) and pool.extends(old pool)
     invariant every i in 0..at {
-      shows_piece(@files, pool, name, files_for(pieces, i + 1), pieces[i])
+      shows_piece(@files, pool, folder, files_for(pieces, i + 1), pieces[i])
     }
 
     if piece.gap_before is some(gap) {
       number += 1
       text = pool.add(mark(gap, pool.bytes(pieces[at - 1].text)))
-      log.gaps[@add_numbered(name, number, "gap", text)] = gap
+      log.gaps[@add_numbered(folder, number, "gap", text)] = gap
     }
 
     number += 1
-    path = @add_numbered(name, number, "log", piece.text)
+    path = @add_numbered(folder, number, "log", piece.text)
     for file in piece.files {
       // Packing the text again might not give the same bytes, so a packed file is stored too.
       if not file.is_gzipped { @piece_paths[(file.visit, file.path)] = path }
@@ -292,24 +315,34 @@ fn Tree.add_logs(
 ) -> List<LogSummary> {
   claim pool.extends(old pool)
   claim every name, files in files_by_log {
-    shows_log(@files, pool, name, pieces_of(old pool, files))
+    shows_log(@files, pool, log_folder(name, files_by_log), pieces_of(old pool, files))
   }
 
   sorted_names = files_by_log.keys().sorted()
+  folders = sorted_names.map(name => log_folder(name, files_by_log))
   timelines = sorted_names.map(name => pieces_of(pool, files_by_log[name]))
   var logs = List<LogSummary>()
   for at, name in sorted_names {
-    invariant every i in 0..at { shows_log(@files, pool, sorted_names[i], timelines[i]) }
+    invariant every i in 0..at { shows_log(@files, pool, folders[i], timelines[i]) }
 
     spec files_before = @files
     spec pool_before = pool
-    logs.push(@add_log(edit pool, name, timelines[at]))
-    prove every i in 0..at { shows_log(@files, pool, sorted_names[i], timelines[i]) } by {
-      still_shown(files_before, pool_before, @files, pool, sorted_names[i], timelines[i])
+    logs.push(@add_log(edit pool, name, folders[at], timelines[at]))
+    prove every i in 0..at { shows_log(@files, pool, folders[i], timelines[i]) } by {
+      still_shown(files_before, pool_before, @files, pool, folders[i], timelines[i])
     }
   }
 
   logs
+}
+
+// The longest name that Linux allows a file or a folder.
+const max_name_bytes = 255
+
+// If NAME~2 is too long for a folder, the number moves up, as in other~2/NAME.
+fn visit_folder(visit: Visit) -> Text {
+  if system.raw_name_bytes(visit.name).size <= max_name_bytes { return "other/{visit.name}" }
+  "other{visit.name.trim_prefix(visit.folder_name)}/{visit.folder_name}"
 }
 
 // Finds a source for each of a visit's files, and stores those that no piece holds.
@@ -324,7 +357,7 @@ fn Tree.add_visit(edit self, pool: Pool, position: Int, visit: Visit) -> Receipt
     } else if @piece_paths.get((position, path)) is some(piece) {
       Source { start_of: piece, size: span.size }
     } else {
-      other = @other_paths.get_or_insert(checksum(bytes), "other/{visit.name}/{path}")
+      other = @other_paths.get_or_insert(checksum(bytes), "{visit_folder(visit)}/{path}")
       _ = @files.get_or_insert(other, span)
       Source { start_of: other, size: span.size }
     }
@@ -383,7 +416,12 @@ pub fn plan(edit history: History) -> Layout uses nothing {
   // Every piece of every log is a file, and so is every gap.
   claim any log_files(with_texts, _, _) returned files_by_log {
     history.pool.extends(with_texts.pool) and every name, files in files_by_log {
-      shows_log(result.files, history.pool, name, pieces_of(with_texts.pool, files))
+      shows_log(
+        result.files,
+        history.pool,
+        log_folder(name, files_by_log),
+        pieces_of(with_texts.pool, files),
+      )
     }
   }
 
@@ -400,14 +438,19 @@ pub fn plan(edit history: History) -> Layout uses nothing {
   }
 
   prove every name, files in files_by_log {
-    shows_log(tree.files, history.pool, name, pieces_of(pool_before, files))
+    shows_log(
+      tree.files,
+      history.pool,
+      log_folder(name, files_by_log),
+      pieces_of(pool_before, files),
+    )
   } by {
     still_shown(
       files_before,
       history.pool,
       tree.files,
       history.pool,
-      name,
+      log_folder(name, files_by_log),
       pieces_of(pool_before, files),
     )
   }

@@ -42,6 +42,22 @@ test "logs in subfolders are recognized, whether the log folder was copied or wh
     == Map.of_pairs([("logs/modem/p.log/000001.log", a), ("logs/panel/p.log/000001.log", b)])
 }
 
+test "only a log that's in the way of another's files is kept outside logs/" {
+  paths = ["a.log/000001.log", "y/000001.log", "a.log/p.log", "y/p.log"]
+  tree = tree_of([
+    ("v1", folder_with(paths.map(path => (path, path)))),
+    ("v2", folder_with([("a.log", a)])),
+  ])
+
+  expect tree.keys() == [
+    "logs/a.log/000001.log",
+    "logs-2/a.log/000001.log/000001.log",
+    "logs/a.log/p.log/000001.log",
+    "logs/y/000001.log/000001.log",
+    "logs/y/p.log/000001.log",
+  ]
+}
+
 test "a gap's mark stands between the pieces, on a line of its own" {
   tree =
     tree_of([("v10", folder_with([("p.log", b)])), ("v9", folder_with([("p.log", "cut sho")]))])

@@ -10,11 +10,13 @@ proof fn still_shown(
   pool: Pool,
   more_files: Map<Text, Span>,
   later_pool: Pool,
-  log: Str,
+  folder: Str,
   pieces: [Piece],
 ) {
-  require shows_log(files, pool, log, pieces), has_all(more_files, files), later_pool.extends(pool)
-  claim shows_log(more_files, later_pool, log, pieces)
+  require shows_log(files, pool, folder, pieces),
+    has_all(more_files, files),
+    later_pool.extends(pool)
+  claim shows_log(more_files, later_pool, folder, pieces)
 
-  unfold shows_log(files, pool, log, pieces)
+  unfold shows_log(files, pool, folder, pieces)
 }
