@@ -41,6 +41,8 @@ The brief is silent on these. Each has the answer that the program takes today.
 5. Wherever something may be missing between two pieces, a gap is marked.
 6. Neither the unit's clock nor the order in which visits reach the office changes a log's history.
 7. A rotated file's lines are in its log, or the file is named as one that can't be unpacked.
+8. Nothing is read outside the folders on the command line, except that a merge looks for
+   index.sha256 above VISITS.
 
 ## Other rules
 - A file is a log if its name ends in .log, or if any visit has a numbered copy of it: NAME.2, or

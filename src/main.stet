@@ -1,5 +1,6 @@
 // loghistory merges repeated copies of rotating log folders into one history for each unit.
 import cli
+import file_details
 import io
 import ./merge
 import ./report { Report }
@@ -35,3 +36,62 @@ fn main() -> u8 {
   run(command, edit report) catch e { return io.report(2, "loghistory: {e}") }
   report.exit_code()
 }
+
+// The limits in package.stet have to allow reading anything, for the sake of one search. So it's
+// these claims that keep the program to the folders on its command line.
+
+spec fn is_on_the_command_line(path: Path) -> Bool {
+  any cli.read<Command> returned command {
+    match command {
+      :merge(first, second, _) | :restore(first, _, _, second) =>
+        identical(path, first.path()) or identical(path, second.path())
+      :status(history) => identical(path, history.path())
+    }
+  }
+}
+
+claim before io.Folder.open_to_read(path) { is_on_the_command_line(path) }
+claim before io.Folder.open_to_edit(path) { is_on_the_command_line(path) }
+claim before io.make_folders(path) { is_on_the_command_line(path) }
+claim before file_details.make_folder(path) { is_on_the_command_line(path) }
+claim before io.is_within(a, b) { is_on_the_command_line(a) and is_on_the_command_line(b) }
+
+// The one search outside them is a merge's, for index.sha256 above VISITS.
+claim before file_details.find_upward(origin, names) {
+  names.size == 1 and names[0] == "index.sha256" and any cli.read<Command> returned command {
+    command is :merge(visits, _, _) and identical(origin, visits.path())
+  }
+}
+
+claim never uses files except [
+  // These take a path, so each needs a claim above.
+  io.Folder.open_to_read,
+  io.Folder.open_to_edit,
+  io.make_folders,
+  file_details.make_folder,
+  io.is_within,
+  file_details.find_upward,
+
+  // These can't leave a folder or a file that's already open.
+  io.Folder.subfolder,
+  io.Folder.exists,
+  io.Folder.stat,
+  io.Folder.list,
+  io.Folder.list_names,
+  io.Folder.walk,
+  io.Folder.read,
+  io.Folder.is_open_for_writing,
+  io.Folder.lock,
+  io.Folder.make_folders,
+  io.Folder.create_new,
+  io.Folder.rename_new,
+  io.Folder.swap,
+  io.Folder.sync,
+  io.Folder.sync_tree,
+  io.Folder.remove,
+  io.Folder.remove_folder_if_empty,
+  io.Folder.remove_tree,
+  file_details.make_hard_link_in,
+  io.File.add,
+  io.File.close,
+]
