@@ -6,6 +6,7 @@ import server/scenarios {
   CommandResult, main_host, read_file, read_file_bytes, run_command, write_file,
 }
 import system
+import ./index { checksum }
 import ./samples { files_below, lines }
 import ./timeline { Gap }
 
@@ -343,5 +344,100 @@ test "the longest name that a folder can have may be used again" with scenarios 
 
     expect run_command("restore h u {name}~2 out") == CommandResult {}
     expect read_file("out/note.txt") == "new fuse\n"
+  })
+}
+
+test "old/ and a second copy make one log, while quiet twins and dates make several"
+    with scenarios {
+  (a4, b4, c4) = ("a1\na2\na3\na4\n", "b1\nb2\nb3\nb4\n", "c1\nc2\nc3\nc4\n")
+  files: List<(Text, Text)> = [
+    ("s/v1/p.log", b4),
+    ("s/v1/old/p.log.1", a4),
+    ("s/v2/p.log", c4),
+    ("s/v2/old/p.log.1", "{b4}b5\nb6\n"),
+    ("s/v2/old/p.log.2", a4),
+    ("t/v1/log/p.log", a4),
+    ("t/v2/log/p.log", "{a4}a5\na6\n"),
+    ("t/v2/log (copy)/p.log", "{a4}a5\na6\na7\n"),
+    ("t/v3/p.log", "z1\nz2\nz3\nz4\n"),
+    ("u/v1/modem/error.log", "ok\n"),
+    ("u/v1/panel/error.log", "ok\nok\n"),
+    ("w/v1/p-2026.05.04.log", a4),
+    ("w/v1/p-2026.05.05.log", "{b4}b5\n"),
+  ]
+
+  on_machine(() => {
+    for (path, text) in files { write_file("in/{path}", text) }
+    expect run_command("merge in h") == CommandResult {
+      stdout: """
+        s/v1: merged, removed
+        s/v2: merged, removed
+        s: p.log has 3 pieces, 42 bytes and 0 gaps
+        t/v1: merged, removed
+        t/v2: merged, removed
+        t/v3: merged, removed
+        t: p.log has 2 pieces, 33 bytes and 1 gap
+          logs/p.log/000002.gap: {Gap.unjoined.reason}
+        u/v1: merged, removed
+        u: modem/error.log has 1 piece, 3 bytes and 0 gaps
+        u: panel/error.log has 1 piece, 6 bytes and 0 gaps
+        w/v1: merged, removed
+        w: p-2026.05.04.log has 1 piece, 12 bytes and 0 gaps
+        w: p-2026.05.05.log has 1 piece, 15 bytes and 0 gaps
+
+        """,
+    }
+  })
+}
+
+// What the program wrote for one visit when it split logs by folder, and named no packed files.
+fn write_older_history() {
+  files: List<(Text, Text)> = [
+    ("logs/old/p.log/000001.log", "a\n"),
+    ("logs/p-2026.05.log/000001.log", "c\n"),
+    ("logs/p.log/000001.log", "b\n"),
+    ("other/v1/p.log.2.xz", "packed"),
+  ]
+
+  for (path, text) in files { write_file("h/u/{path}", text) }
+  checksums = files.map(((path, text)) => "\"{path}\": \"{checksum(text)}\"").join(", ")
+  text = [
+    `{"logs": [{"name": "old/p.log", "pieces": 1, "bytes": 2, "gaps": {}},`,
+    `{"name": "p-2026.05.log", "pieces": 1, "bytes": 2, "gaps": {}},`,
+    `{"name": "p.log", "pieces": 1, "bytes": 2, "gaps": {}}],`,
+    "\"checksums\": \{{checksums}},",
+    `"visits": [{"name": "v1", "folder_name": "v1", "folders": ["old"], "files": {`,
+    `"old/p.log.1": {"start_of": "logs/old/p.log/000001.log", "size": 2},`,
+    `"p-2026.05.04.log": {"start_of": "logs/p-2026.05.log/000001.log", "size": 2},`,
+    `"p.log": {"start_of": "logs/p.log/000001.log", "size": 2},`,
+    `"p.log.2.xz": {"start_of": "other/v1/p.log.2.xz", "size": 6}}}]}`,
+  ].join("\n")
+
+  write_file("h/u/index.json", text)
+  write_file("h/u/index.sha256", "{checksum(text)}  index.json\n")
+}
+
+test "an older history opens, and takes on today's rules at its next merge" with scenarios {
+  on_machine(() => {
+    write_older_history()
+    write_file("in/u/.keep", "")
+    expect run_command("status h").exit_code == 0
+    expect run_command("restore h u v1 in/u/v1").exit_code == 0
+    before = files_below("in/u/v1").map(path => read_file(path))
+    expect before == ["a\n", "c\n", "b\n", "packed"]
+
+    expect run_command("merge in h") == CommandResult {
+      stdout: """
+        u/v1: already merged, removed
+        u: p-2026.05.04.log has 1 piece, 2 bytes and 0 gaps
+        u: p.log has 2 pieces, 4 bytes and 0 gaps
+        u: v1/p.log.2.xz can't be unpacked, so its lines may be missing
+
+        """,
+    }
+
+    expect whole_log() == "a\nb\n"
+    expect run_command("restore h u v1 out").exit_code == 0
+    expect files_below("out").map(path => read_file(path)) == before
   })
 }
