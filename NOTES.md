@@ -1,36 +1,10 @@
 # Notes
 
 ## Open questions
-The brief is silent on these. Each has the answer that the program takes today.
-
-- **How much overlap proves a join?** Four lines that are found nowhere else in that log. Nobody has
-  tried that number on a real unit's logs. Changing it loses nothing, since a unit's next merge
-  works the joins out again from all its visits. A banner of four lines that has only ever been seen
-  at the start of two copies does pass for proof, until a later visit shows it somewhere else. So do
-  readings that came again after a clock reset. Only the rotated files right beside two copies can
-  speak against such a join, and not a live file, or one that's further off. If the units' banners
-  were known, their lines could be ruled out.
-- **Is an empty rotated file a quiet spell, or a copy that failed?** A quiet spell, so no gap is
-  marked. Nor is one if a file's only copy was cut just at the end of a line, or if no visit has yet
-  shown that the unit makes a NAME.0. If units only rotate full files, their size would tell.
-- **May a merge run while another user is copying a visit in?** It's taken that copies are made
-  under a hidden name. If not, a merge that isn't root can't see that a file is still open, and may
-  remove it before the rest arrives. Refusing other users' files would stop that, and shared use.
-- **What orders two stretches that don't overlap?** Their contents can't, and the unit's clock
-  mustn't. So the visit folders' names do, and the gap's mark says that it's a guess. A stretch is
-  kept in one part even across a skipped number, so a piece that belongs there, and that nothing
-  ties to it, comes before or after the whole stretch.
-- **What orders two different visits that were filed under one name?** The order in which they
-  arrived, which becomes part of the later one's name, NAME~2. That's the one exception to rule 6.
-  Sorting them by their contents would remove it, but would guess worse.
-- **Where does a unit's name come from?** From the folder that its visits are filed in. Nothing
-  checks that a visit was filed under the right unit. So naming a folder one level too high or too
-  low as the visits can merge and remove them under wrong names. They can be restored under those.
-- **Does a unit ever cut the start off a log?** The brief only has renaming, so two copies are only
-  matched if they start alike.
-- **Do all units end lines with LF?** It's taken that they do. A log with no LF is never joined.
-- **Does a unit ever rotate in the middle of a line?** It's taken not to, so a rotated file that
-  stops there has lost its end, and a gap is marked. A unit that does would get needless marks.
+- **Is a dated file a log if its name doesn't end in .log?** Not today, since its date isn't a
+  rotation's number. So p-2026.05.04.log.gz, p-2026.05.04.csv and p.log.2026.05.04 are stored with
+  the other files, with no warning, just as they are with dashes in the date. If units pack their
+  dated logs, each could be a log of its own.
 
 ## Rules that must always hold
 1. A visit folder is removed only when every byte in it can be recovered from the history.
@@ -40,6 +14,7 @@ The brief is silent on these. Each has the answer that the program takes today.
 4. Pieces with too little overlap to prove a join stay separate.
 5. Wherever something may be missing between two pieces, a gap is marked.
 6. Neither the unit's clock nor the order in which visits reach the office changes a log's history.
+   The one exception is the order of two different visits that were filed under one name.
 7. A rotated file's lines are in its log, or the file is named as one that can't be unpacked.
 8. Nothing is read outside the folders on the command line, except that a merge looks for
    index.sha256 above VISITS.
@@ -62,7 +37,11 @@ The brief is silent on these. Each has the answer that the program takes today.
   a line. One that can't be unpacked is stored under other/, and counts as missing from its log.
 - Files that can't be unpacked are listed by visit, as `status` orders those, and then by the bytes
   of their paths, so p.log.10.xz comes before p.log.2.xz.
-- An empty live file makes no piece. An empty rotated file does.
+- An empty live file makes no piece. An empty rotated file does, and is taken for a quiet spell.
+- Only the rotated files right beside two copies can speak against joining them, and not a live
+  file, or one that's further off.
+- The visit folders' names order two stretches that don't overlap. A stretch is kept in one part even
+  across a skipped number, so a piece that nothing ties to it comes before or after all of it.
 - No gap is marked before a log's first piece or after its last.
 - Copies that differ partway, as when a power cut lost the last lines, are both kept in full.
 - A folder with a merged visit's name is that visit if it holds nothing that the visit didn't.
