@@ -65,7 +65,8 @@ pub fn History.is_superseded(self, position: Int) -> Bool {
     later.folder_name == visit.folder_name
       and later.folders.has_all(visit.folders)
       and visit.files.all((path, span) => {
-        later.files.get(path) is some(other) and @pool.bytes(other) == @pool.bytes(span)
+        later.files.get(path) is some(other)
+          and (other == span or @pool.bytes(other) == @pool.bytes(span))
       })
   })
 }

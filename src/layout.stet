@@ -79,6 +79,8 @@ fn unreadable_files(visits: [Visit], naming: Naming, unpacked: Unpacked) -> List
 fn with_separate_logs(history: History, by_stem: Naming, unpacked: Unpacked) -> Naming {
   var naming = by_stem
   for position, visit in history.visits {
+    if history.is_superseded(position) { continue }
+
     var folders = Map<Text, Set<Text>>(), texts = Map<Text, List<LogText>>()
     for path, span in visit.files {
       slot = by_stem.slot(path) else continue
@@ -89,9 +91,7 @@ fn with_separate_logs(history: History, by_stem: Naming, unpacked: Unpacked) -> 
     }
 
     for stem, files in texts {
-      if twins.show_separate_logs(files) and not history.is_superseded(position) {
-        naming.tell_apart(stem, folders[stem])
-      }
+      if twins.show_separate_logs(files) { naming.tell_apart(stem, folders[stem]) }
     }
   }
 
