@@ -40,8 +40,8 @@
 - An empty live file makes no piece. An empty rotated file does, and is taken for a quiet spell.
 - Only the rotated files right beside two copies can speak against joining them, and not a live
   file, or one that's further off.
-- The visit folders' names order two stretches that don't overlap. A stretch is kept in one part even
-  across a skipped number, so a piece that nothing ties to it comes before or after all of it.
+- The visit folders' names order two stretches that don't overlap. A stretch is kept in one part
+  even across a skipped number, so a piece that nothing ties to it comes before or after all of it.
 - No gap is marked before a log's first piece or after its last.
 - Copies that differ partway, as when a power cut lost the last lines, are both kept in full.
 - A folder with a merged visit's name is that visit if it holds nothing that the visit didn't.
