@@ -1,10 +1,7 @@
 # Notes
 
 ## Open questions
-- **Is a dated file a log if its name doesn't end in .log?** Not today, since its date isn't a
-  rotation's number. So p-2026.05.04.log.gz, p-2026.05.04.csv and p.log.2026.05.04 are stored with
-  the other files, with no warning, just as they are with dashes in the date. If units pack their
-  dated logs, each could be a log of its own.
+None.
 
 ## Rules that must always hold
 1. A visit folder is removed only when every byte in it can be recovered from the history.
@@ -18,6 +15,12 @@
 7. A rotated file's lines are in its log, or the file is named as one that can't be unpacked.
 8. Nothing is read outside the folders on the command line, except that a merge looks for
    index.sha256 above VISITS.
+9. For any visit with a mark, `read --until` and then `read --after` print exactly the whole text,
+   and `--until` has every whole line that the visit had of that log.
+10. `read` leaves out no line of a piece, unless the version before it has that line at the same
+    place. Lines that the unit really repeated are printed each time.
+11. Every gap has a mark in what `read` prints.
+12. `read` changes no file.
 
 ## Other rules
 - A file is a log if its name ends in .log, or if any visit has a numbered copy of it: NAME.2, or
@@ -61,3 +64,11 @@
 - A unit whose history is a link isn't merged or restored. `status` takes any link in HISTORY for
   such a unit, wherever it leads, unless it's hidden. It names it as trouble, and goes on.
 - Runs that share a folder wait for each other, by an flock on it. A backup can take the same lock.
+- `read` prints nothing for an empty piece, though the gap's file after one starts with an LF.
+- A name with control characters may be given to `read` as it is, or as `status` shows it if no
+  other name is shown that way. A visit's mark has the name as `status` shows it.
+- A log with no piece, as when none of its files can be unpacked, is unknown to `read`, since
+  `status` doesn't list it.
+- For versions, as for a join, files of one visit that count as one aren't "two files", and a line
+  that was cut short doesn't make a whole one "elsewhere". The four lines or runs can't overlap.
+- `read` lets go of the history's lock before it prints, so a pager doesn't hold up a merge.
