@@ -115,6 +115,8 @@ test "two commands at once act as if one ran after the other" with scenarios {
     ("merge in h", "status h"),
     ("status h", "merge in h"),
     ("restore h u v2 out", "merge in h"),
+    ("merge in h", "read h u p.log"),
+    ("read h u p.log", "merge in h"),
   )
   with_two_visits_waiting(() => check_concurrent(first, second))
 }

@@ -194,6 +194,22 @@ fn pieces_of(pool: Pool, files: LogFiles) -> List<Piece> {
   })
 }
 
+// One log, as `plan` would find it.
+pub type Log { files: LogFiles }
+
+// The history is only edited to add the unpacked texts to its pool.
+pub fn find_log(edit history: History, name: Str) -> Log {
+  by_stem = history.naming()
+  unpacked = unpack_all(edit history, by_stem)
+  naming = with_separate_logs(history, by_stem, unpacked)
+  Log { files: log_files(history, naming, unpacked).get(name) else Map() }
+}
+
+// Each copy's `visit` is a position in the history.
+pub fn Log.pieces(self, pool: Pool) -> List<timeline.Piece> {
+  timeline.arrange(copies_in(pool, @files))
+}
+
 spec fn is_mark(text: [u8], gap: Gap) -> Bool { text.ends_with("--- GAP: {gap.reason} ---\n") }
 
 // The mark is a line of its own when a log's files are printed one after another.

@@ -3,6 +3,7 @@ import cli
 import file_details
 import io
 import ./merge
+import ./reading
 import ./report { Report }
 import ./restore
 import ./status
@@ -12,6 +13,7 @@ type Command =
   // merge each VISITS/UNIT/VISIT into HISTORY/UNIT
   | merge(visits: cli.File, history: cli.File, MergeOptions)
   | status(history: cli.File)  // check the history, and list its visits, logs and gaps
+  | read(history: cli.File, unit: Text, log: Text)  // print a log as one text
   // make a visit's folder again, as OUT
   | restore(history: cli.File, unit: Text, visit: Text, out: cli.File)
 
@@ -26,6 +28,7 @@ fn run(command: Command, edit report: Report) {
     :merge(visits, history, options) =>
       merge.run(visits.path(), history.path(), options.keep, edit report)
     :status(history) => status.run(history.path(), edit report)
+    :read(history, unit, log) => reading.run(history.path(), unit, log)
     :restore(history, unit, visit, out) => restore.run(history.path(), unit, visit, out.path())
   }
 }
@@ -45,7 +48,7 @@ spec fn is_on_the_command_line(path: Path) -> Bool {
     match command {
       :merge(first, second, _) | :restore(first, _, _, second) =>
         identical(path, first.path()) or identical(path, second.path())
-      :status(history) => identical(path, history.path())
+      :status(history) | :read(history, _, _) => identical(path, history.path())
     }
   }
 }

@@ -286,7 +286,7 @@ test "status names a unit that's a link, and goes on with the rest" with scenari
   })
 }
 
-test "whatever part of a history becomes a link, and wherever that leads, status says so"
+test "whatever part of a history becomes a link, and wherever that leads, status and read say so"
     with scenarios {
   on_machine(() => {
     add_visit("v1", [a])
@@ -304,6 +304,9 @@ test "whatever part of a history becomes a link, and wherever that leads, status
     checked = run_command("status h")
     expect checked.exit_code == 1 and checked.stdout == ""
     expect checked.stderr.starts_with("loghistory: u didn't pass its check: ")
+
+    reason = checked.stderr.trim_prefix("loghistory: u didn't pass its check: ").trim_end()
+    expect run_command("read h u p.log") == trouble(2, reason)
   })
 }
 
@@ -415,6 +418,15 @@ fn write_older_history() {
 
   write_file("h/u/index.json", text)
   write_file("h/u/index.sha256", "{checksum(text)}  index.json\n")
+}
+
+test "read refuses a log of an older history that today's rules would change" with scenarios {
+  on_machine(() => {
+    write_older_history()
+    reason = "an earlier version saved it by other rules; merge a visit for this unit first"
+    log = each("p.log", "old/p.log")
+    expect run_command("read h u {log}") == trouble(2, "\"u/{log}\": {reason}")
+  })
 }
 
 test "an older history opens, and takes on today's rules at its next merge" with scenarios {

@@ -1,0 +1,67 @@
+// The read command, which prints one of a unit's logs as one text.
+import io
+import printf
+import ./archive { Archive }
+import ./history { History }
+import ./index { LogSummary }
+import ./layout
+import ./problem { Problem }
+import ./timeline { Piece }
+import ./transcript
+
+// Finds a name that's given as it is, or else as `status` shows it, with no control characters.
+fn find_name(known: [Text], given: Str) -> Int? {
+  if known.find_where(name => name == given) is some(at) { return at }
+
+  shown = known.map(name => printf.replace_control_chars(name))
+  if shown.count(name => name == given) > 1 { return none }
+  shown.find_where(name => name == given)
+}
+
+data Unit { name: Text, logs: List<LogSummary>, history: History }
+
+// The lock is only held in here, so that a slow reader of the output can't hold up a merge.
+fn load_unit(history_path: Path, given: Str) -> Unit {
+  archive = Archive.open_to_read(history_path)
+  units = archive.unit_names()
+  unknown = Problem { path: given, reason: "no such unit in the history" }
+  name = units[find_name(units, given) else fail unknown]
+  present = archive.unit(name) else fail unknown
+  Unit { name, logs: present.index.logs, history: present.load() }
+}
+
+fn Unit.log(self, given: Str) -> LogSummary {
+  known = @logs.map(log => log.name)
+  if find_name(known, given) is some(at) { return @logs[at] }
+
+  listed = if known.is_empty() { "none" } else { printf.replace_control_chars(known.join(", ")) }
+  fail Problem { path: "{@name}/{given}", reason: "no such log; the unit has {listed}" }
+}
+
+// The pieces are worked out again from the visits, since the index doesn't say which of them a
+// packed file is a copy of. An earlier version's rules may have given others.
+fn is_as_saved(pieces: [Piece], saved: LogSummary) -> Bool {
+  pieces.size == saved.pieces
+    and pieces.sum(piece => piece.longest.text.size) == saved.bytes
+    and pieces.filter_map(piece => piece.gap_before) == saved.gaps.values()
+}
+
+pub fn run(history_path: Path, unit_name: Str, log_name: Str) {
+  claim never uses files except [files.read, io.Folder.lock]
+
+  var unit = load_unit(history_path, unit_name)
+  saved = unit.log(log_name)
+  log = layout.find_log(edit unit.history, saved.name)
+  pieces = log.pieces(unit.history.pool)
+  if not is_as_saved(pieces, saved) {
+    fail Problem {
+      path: "{unit.name}/{saved.name}",
+      reason: "an earlier version saved it by other rules; merge a visit for this unit first",
+    }
+  }
+
+  parts = transcript.parts_of(pieces)
+
+  // Output that's lost sets the exit code by itself, as it does for the other commands.
+  io.with_stdout(add => for part in parts { part.print(add) }) catch _ {}
+}

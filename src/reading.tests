@@ -1,0 +1,78 @@
+// These tests run the real read command on a simulated machine.
+import server/scenarios { CommandResult, run_command, write_file }
+import ./main
+import ./samples { lines }
+import ./timeline { Gap }
+
+const a = lines("a", 4)
+const b = lines("b", 4)
+const unjoined = "--- GAP: {Gap.unjoined.reason} ---\n"
+
+// Merges these files, whose paths are below the folder of visits, into the history h.
+fn after_merging(files: [(Str, Str)], scene: fn()) {
+  scenarios.run(main.main, autostart: false, () => {
+    for (path, text) in files { write_file("in/{path}", text) }
+    expect run_command("merge in h").exit_code == 0
+    scene()
+  })
+}
+
+fn refusal(message: Str) -> CommandResult {
+  CommandResult { exit_code: 2, stderr: "loghistory: {message}\n" }
+}
+
+test "the pieces and gaps come in order, and a line that was cut short is ended" with scenarios {
+  after_merging([("u/v1/p.log.1", a), ("u/v1/p.log", "x\r\ny"), ("u/v2/p.log", "z")], () => {
+    expect run_command("read h u p.log") == CommandResult { stdout: "{a}x\r\ny\n{unjoined}z\n" }
+  })
+}
+
+test "an empty piece adds no line" with scenarios {
+  after_merging([("u/v1/p.log.1", ""), ("u/v2/p.log", "z")], () => {
+    expect run_command("read h u p.log") == CommandResult { stdout: "{unjoined}z\n" }
+  })
+}
+
+test "only a unit that status lists can be read" with scenarios {
+  after_merging([("u/v1/p.log", a)], () => {
+    unit = each("w", "u/logs", "u/", "./u", "../h/u")
+    result = run_command("read h {unit} p.log")
+    expect result.exit_code == 2 and result.stdout == ""
+    expect result.stderr.ends_with(": no such unit in the history\n")
+  })
+}
+
+test "an unknown log is refused with a list of the unit's logs" with scenarios {
+  files: List<(Str, Str)> = [
+    ("u/v1/modem/e.log", a),
+    ("u/v1/panel/e.log", b),
+    ("u/v1/q.log.1.xz", "packed"),
+    ("w/v1/p.log", ""),
+  ]
+
+  after_merging(files, () => {
+    log = each("e.log", "q.log")
+    expect run_command("read h u {log}")
+      == refusal("\"u/{log}\": no such log; the unit has modem/e.log, panel/e.log")
+    expect run_command("read h w p.log") == refusal("\"w/p.log\": no such log; the unit has none")
+  })
+}
+
+test "a unit that's damaged isn't read, even if the log itself is whole" with scenarios {
+  after_merging([("u/v1/p.log", a), ("u/v1/conf", "id=7")], () => {
+    (path, reason) = each(
+      ("h/u/other/v1/conf", "damaged or edited since it was saved"),
+      ("h/u/notes.txt", "not part of the history; move it out"),
+    )
+
+    write_file(path, "changed")
+    expect run_command("read h u p.log") == refusal("\"{path}\": {reason}")
+  })
+}
+
+test "a name may be given as status shows it, unless that could mean another" {
+  known: List<Text> = ["a\n", "b\n", "b\t", "c\n", "c\u{FFFD}"]
+  expect find_name(known, "a\n") == 0 and find_name(known, "a\u{FFFD}") == 0
+  expect find_name(known, "b\t") == 2 and find_name(known, "b\u{FFFD}") is none
+  expect find_name(known, "c\u{FFFD}") == 4 and find_name(known, "a") is none
+}
