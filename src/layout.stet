@@ -195,14 +195,18 @@ fn pieces_of(pool: Pool, files: LogFiles) -> List<Piece> {
 }
 
 // One log, as `plan` would find it.
-pub type Log { files: LogFiles }
+pub type Log { files: LogFiles, pub readonly unreadable: List<VisitFile> }
 
 // The history is only edited to add the unpacked texts to its pool.
 pub fn find_log(edit history: History, name: Str) -> Log {
   by_stem = history.naming()
   unpacked = unpack_all(edit history, by_stem)
   naming = with_separate_logs(history, by_stem, unpacked)
-  Log { files: log_files(history, naming, unpacked).get(name) else Map() }
+  Log {
+    files: log_files(history, naming, unpacked).get(name) else Map(),
+    unreadable: unreadable_files(history.visits, naming, unpacked)
+      .filter(file => naming.slot(file.path)?.log == name),
+  }
 }
 
 // Each copy's `visit` is a position in the history.

@@ -6,6 +6,7 @@ import ./history { History }
 import ./index { LogSummary }
 import ./layout
 import ./problem { Problem }
+import ./report { describe_unreadable, warn }
 import ./timeline { Piece }
 import ./transcript
 
@@ -61,6 +62,7 @@ pub fn run(history_path: Path, unit_name: Str, log_name: Str) {
   }
 
   parts = transcript.parts_of(pieces)
+  for file in log.unreadable { warn(describe_unreadable(unit.name, file)) }
 
   // Output that's lost sets the exit code by itself, as it does for the other commands.
   io.with_stdout(add => for part in parts { part.print(add) }) catch _ {}

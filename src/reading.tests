@@ -33,6 +33,28 @@ test "an empty piece adds no line" with scenarios {
   })
 }
 
+test "the log's own files that can't be unpacked are named, as status names them" with scenarios {
+  files: List<(Str, Str)> = [
+    ("u/v2/modem/e.log", "x"),
+    ("u/v2/modem/e.log.1.gz", "cut"),
+    ("u/v2/panel/e.log", "y"),
+    ("u/v2/panel/e.log.1.xz", "packed"),
+    ("u/v2/modem/p.log.1.xz", "packed"),
+    ("u/v10/log/modem/e.2.log.zst", "packed"),
+  ]
+
+  after_merging(files, () => {
+    expect run_command("read h u modem/e.log") == CommandResult {
+      stdout: "x\n",
+      stderr: """
+        u: v2/modem/e.log.1.gz can't be unpacked, so its lines may be missing
+        u: v10/log/modem/e.2.log.zst can't be unpacked, so its lines may be missing
+
+        """,
+    }
+  })
+}
+
 test "only a unit that status lists can be read" with scenarios {
   after_merging([("u/v1/p.log", a)], () => {
     unit = each("w", "u/logs", "u/", "./u", "../h/u")
