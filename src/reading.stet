@@ -61,9 +61,10 @@ pub fn run(history_path: Path, unit_name: Str, log_name: Str) {
     }
   }
 
-  parts = transcript.parts_of(pieces)
+  visit_names = unit.history.visits.map(visit => visit.name)
+  parts = transcript.parts_of(pieces, visit_names)
   for file in log.unreadable { warn(describe_unreadable(unit.name, file)) }
 
   // Output that's lost sets the exit code by itself, as it does for the other commands.
-  io.with_stdout(add => for part in parts { part.print(add) }) catch _ {}
+  io.with_stdout(add => for part in parts { part.print(visit_names, add) }) catch _ {}
 }

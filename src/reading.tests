@@ -1,4 +1,5 @@
 // These tests run the real read command on a simulated machine.
+import gzip
 import server/scenarios { CommandResult, run_command, write_file }
 import ./main
 import ./samples { lines }
@@ -17,13 +18,16 @@ fn after_merging(files: [(Str, Str)], scene: fn()) {
   })
 }
 
+fn mark(visit: Str) -> Text { "--- VISIT: {visit} ---\n" }
+
 fn refusal(message: Str) -> CommandResult {
   CommandResult { exit_code: 2, stderr: "loghistory: {message}\n" }
 }
 
 test "the pieces and gaps come in order, and a line that was cut short is ended" with scenarios {
   after_merging([("u/v1/p.log.1", a), ("u/v1/p.log", "x\r\ny"), ("u/v2/p.log", "z")], () => {
-    expect run_command("read h u p.log") == CommandResult { stdout: "{a}x\r\ny\n{unjoined}z\n" }
+    expect run_command("read h u p.log")
+      == CommandResult { stdout: "{a}x\r\n{mark("v1")}y\n{unjoined}z\n" }
   })
 }
 
@@ -31,6 +35,34 @@ test "an empty piece adds no line" with scenarios {
   after_merging([("u/v1/p.log.1", ""), ("u/v2/p.log", "z")], () => {
     expect run_command("read h u p.log") == CommandResult { stdout: "{unjoined}z\n" }
   })
+}
+
+test "marks at one place come in the order of status, and not of arrival" with scenarios {
+  after_merging([("u/v10/p.log", a)], () => {
+    write_file("in/u/v2/p.log", a)
+    write_file("in/u/v10/p.log", a + "x")
+    write_file("in/u/v1\n/p.log", a)
+    expect run_command("merge in h").exit_code == 0
+
+    marks = ["v1\u{FFFD}", "v2", "v10", "v10~2"].map(visit => mark(visit)).join("")
+    expect run_command("read h u p.log") == CommandResult { stdout: "{a}{marks}x\n" }
+  })
+}
+
+// The packed file is the start of both pieces, and only its place says which it's a copy of.
+test "a packed file's lines count, in the piece that the merge joined it to" with scenarios {
+  after_merging(
+    [("u/v1/p.log.2", "ok\nok\n"), ("u/v1/p.log.1", a), ("u/v1/p.log", "ok\nok\n")],
+    () => {
+      write_file("in/u/v2/p.log.2.gz", gzip.compress(a))
+      write_file("in/u/v2/p.log.1.gz", gzip.compress("ok\n"))
+      write_file("in/u/v3/p.log.2.gz", gzip.compress(a))
+      write_file("in/u/v3/p.log.3.gz", gzip.compress("ok\nok\n"))
+      expect run_command("merge in h").exit_code == 0
+      expect run_command("read h u p.log")
+        == CommandResult { stdout: "ok\nok\n{a}{mark("v3")}ok\n{mark("v2")}ok\n{mark("v1")}" }
+    },
+  )
 }
 
 test "the log's own files that can't be unpacked are named, as status names them" with scenarios {
