@@ -13,7 +13,8 @@ type Command =
   // merge each VISITS/UNIT/VISIT into HISTORY/UNIT
   | merge(visits: cli.File, history: cli.File, MergeOptions)
   | status(history: cli.File)  // check the history, and list its visits, logs and gaps
-  | read(history: cli.File, unit: Text, log: Text)  // print a log as one text
+  // print a log as one text, with a mark where each visit fell
+  | read(history: cli.File, unit: Text, log: Text, ReadOptions)
   // make a visit's folder again, as OUT
   | restore(history: cli.File, unit: Text, visit: Text, out: cli.File)
 
@@ -21,14 +22,21 @@ data MergeOptions {
   keep: Bool,  // leave the visit folders where they are
 }
 
+data ReadOptions {
+  after: Text?,  // print only what follows this visit's mark
+  until: Text?,  // stop after this visit's mark
+}
+
 Command is cli.Cli
+ReadOptions is cli.Cli { after as "--after VISIT", until as "--until VISIT" }
 
 fn run(command: Command, edit report: Report) {
   match command {
     :merge(visits, history, options) =>
       merge.run(visits.path(), history.path(), options.keep, edit report)
     :status(history) => status.run(history.path(), edit report)
-    :read(history, unit, log) => reading.run(history.path(), unit, log)
+    :read(history, unit, log, ReadOptions { after, until }) =>
+      reading.run(history.path(), unit, log, reading.Range { after, until })
     :restore(history, unit, visit, out) => restore.run(history.path(), unit, visit, out.path())
   }
 }
@@ -48,7 +56,7 @@ spec fn is_on_the_command_line(path: Path) -> Bool {
     match command {
       :merge(first, second, _) | :restore(first, _, _, second) =>
         identical(path, first.path()) or identical(path, second.path())
-      :status(history) | :read(history, _, _) => identical(path, history.path())
+      :status(history) | :read(history, _, _, _) => identical(path, history.path())
     }
   }
 }

@@ -8,7 +8,7 @@ import ./layout
 import ./problem { Problem }
 import ./report { describe_unreadable, warn }
 import ./timeline { Piece }
-import ./transcript
+import ./transcript { Part }
 
 // Finds a name that's given as it is, or else as `status` shows it, with no control characters.
 fn find_name(known: [Text], given: Str) -> Int? {
@@ -47,7 +47,30 @@ fn is_as_saved(pieces: [Piece], saved: LogSummary) -> Bool {
     and pieces.filter_map(piece => piece.gap_before) == saved.gaps.values()
 }
 
-pub fn run(history_path: Path, unit_name: Str, log_name: Str) {
+// The names of the visits whose marks the output is to start after, and to stop after.
+pub data Range { after: Text?, until: Text? }
+
+// Returns how many of the parts come up to and with a visit's mark.
+fn end_of_mark(parts: [Part], visit_names: [Text], given: Str) -> Size {
+  visit = find_name(visit_names, given)
+    else fail Problem { path: given, reason: "no such visit in the unit's history" }
+  at = parts.find_where(part => part is :visit(marked) and marked == visit)
+    else fail Problem { path: given, reason: "that visit has no whole line of this log" }
+  at + 1
+}
+
+fn Range.select(self, parts: [Part], visit_names: [Text]) -> [Part] {
+  from = if @after is some(given) { end_of_mark(parts, visit_names, given) } else { 0 }
+  given = @until else return parts[from..]
+  to = end_of_mark(parts, visit_names, given)
+  if to < from {
+    fail Problem { path: given, reason: "its mark comes before that of --after" }
+  }
+
+  parts[from..to]
+}
+
+pub fn run(history_path: Path, unit_name: Str, log_name: Str, range: Range) {
   claim never uses files except [files.read, io.Folder.lock]
 
   var unit = load_unit(history_path, unit_name)
@@ -62,7 +85,8 @@ pub fn run(history_path: Path, unit_name: Str, log_name: Str) {
   }
 
   visit_names = unit.history.visits.map(visit => visit.name)
-  parts = transcript.parts_of(pieces, visit_names)
+  whole = transcript.parts_of(pieces, visit_names)
+  parts = range.select(whole, visit_names)
   for file in log.unreadable { warn(describe_unreadable(unit.name, file)) }
 
   // Output that's lost sets the exit code by itself, as it does for the other commands.

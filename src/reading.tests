@@ -10,7 +10,7 @@ const b = lines("b", 4)
 const unjoined = "--- GAP: {Gap.unjoined.reason} ---\n"
 
 // Merges these files, whose paths are below the folder of visits, into the history h.
-fn after_merging(files: [(Str, Str)], scene: fn()) {
+fn after_merging(files: [(Text, Text)], scene: fn()) {
   scenarios.run(main.main, autostart: false, () => {
     for (path, text) in files { write_file("in/{path}", text) }
     expect run_command("merge in h").exit_code == 0
@@ -66,7 +66,7 @@ test "a packed file's lines count, in the piece that the merge joined it to" wit
 }
 
 test "the log's own files that can't be unpacked are named, as status names them" with scenarios {
-  files: List<(Str, Str)> = [
+  files: List<(Text, Text)> = [
     ("u/v2/modem/e.log", "x"),
     ("u/v2/modem/e.log.1.gz", "cut"),
     ("u/v2/panel/e.log", "y"),
@@ -87,6 +87,44 @@ test "the log's own files that can't be unpacked are named, as status names them
   })
 }
 
+// v2 and v3 saw the same, and v4 has no whole line.
+const four_visits: List<(Text, Text)> = [
+  ("u/v1/p.log", a),
+  ("u/v2/p.log", a + b),
+  ("u/v3/p.log", a + b),
+  ("u/v4/p.log", "z"),
+  ("u/v4/p.log.1.xz", "packed"),
+]
+
+test "a range runs from after one mark to after another, and has the same warnings" with scenarios {
+  after_merging(four_visits, () => {
+    (range, stdout) = each(
+      ("--until v1", a + mark("v1")),
+      ("--after v2", "{mark("v3")}{unjoined}z\n"),
+      ("--after v1 --until v2", b + mark("v2")),
+      ("--until v3 --after v2", mark("v3")),
+      ("--after v2 --until v2", ""),
+    )
+
+    stderr = "u: v4/p.log.1.xz can't be unpacked, so its lines may be missing\n"
+    expect run_command("read h u p.log {range}") == CommandResult { stdout, stderr }
+  })
+}
+
+test "a range needs its marks, in order, or not even a warning is printed" with scenarios {
+  after_merging(four_visits, () => {
+    (range, message) = each(
+      ("--after v4", "\"v4\": that visit has no whole line of this log"),
+      ("--after v1 --until v4", "\"v4\": that visit has no whole line of this log"),
+      ("--until v5", "\"v5\": no such visit in the unit's history"),
+      ("--after v2 --until v1", "\"v1\": its mark comes before that of --after"),
+      ("--after v3 --until v2", "\"v2\": its mark comes before that of --after"),
+    )
+
+    expect run_command("read h u p.log {range}") == refusal(message)
+  })
+}
+
 test "only a unit that status lists can be read" with scenarios {
   after_merging([("u/v1/p.log", a)], () => {
     unit = each("w", "u/logs", "u/", "./u", "../h/u")
@@ -97,7 +135,7 @@ test "only a unit that status lists can be read" with scenarios {
 }
 
 test "an unknown log is refused with a list of the unit's logs" with scenarios {
-  files: List<(Str, Str)> = [
+  files: List<(Text, Text)> = [
     ("u/v1/modem/e.log", a),
     ("u/v1/panel/e.log", b),
     ("u/v1/q.log.1.xz", "packed"),
