@@ -71,4 +71,5 @@ None.
   `status` doesn't list it.
 - For versions, as for a join, files of one visit that count as one aren't "two files", and a line
   that was cut short doesn't make a whole one "elsewhere". The four lines or runs can't overlap.
+- The number in "another copy lacks the last 1000 lines" has no commas.
 - `read` lets go of the history's lock before it prints, so a pager doesn't hold up a merge.

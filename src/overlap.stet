@@ -279,3 +279,52 @@ pub fn proved_pairs(copies: [LogCopy]) -> List<(Int, Int)> {
 
   pairs
 }
+
+// The passages of a text that end after its first `from` bytes.
+pub data Excerpt { text: [u8], from: Size }
+
+// A census of just the passages that `starts` have, with each at most twice. It's much quicker to
+// take than a full one, which has to sort them all.
+fn Census.of_passages_in(starts: [[u8]], excerpts: [Excerpt]) -> Census {
+  var counts = Map<Int, Int>(), hashes = List<Int>()
+  for text in starts {
+    for_each_hash(Excerpt { text, from: 0 }, value => { counts[value] = 0 })
+  }
+
+  if counts.is_empty() { return Census { hashes } }
+
+  for excerpt in excerpts {
+    for_each_hash(excerpt, value => {
+      if edit counts.get(value) is some(count) and count < 2 {
+        count += 1
+        hashes.push(value)
+      }
+    })
+  }
+
+  hashes.sort_by_int(value => value)
+  Census { hashes }
+}
+
+fn for_each_hash(excerpt: Excerpt, handle: fn(Int)) {
+  for passage in Passages { text: excerpt.text } {
+    if passage.end <= excerpt.from { continue }
+    handle(passage.line_hash)
+    if passage.run_hash is some(run_hash) { handle(run_hash) }
+  }
+}
+
+// Returns whether each of `starts` has as many passages as a join needs, of those that `log` has
+// only once. The first few lines nearly always show it, so those are tried first.
+pub fn have_enough_passages(starts: [[u8]], log: [Excerpt]) -> List<Bool> {
+  var has_enough = List.filled(starts.size, false)
+  for size in [4096, Int.max_value()] {
+    open = List.filled_by(starts.size, at => at).filter(at => not has_enough[at])
+    census = Census.of_passages_in(open.map(at => starts[at].first_items(size)), log)
+    for at in open {
+      has_enough[at] = census.size_needed(starts[at].first_items(size), 0) is not none
+    }
+  }
+
+  has_enough
+}

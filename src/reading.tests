@@ -168,3 +168,72 @@ test "a name may be given as status shows it, unless that could mean another" {
   expect find_name(known, "b\t") == 2 and find_name(known, "b\u{FFFD}") is none
   expect find_name(known, "c\u{FFFD}") == 4 and find_name(known, "a") is none
 }
+
+// In u a visit was copied in mid-line, in w two power cuts lost lines, and y has banners.
+const three_units: List<(Text, Text)> = [
+  ("u/v1/p.log", "a1\na2\na3\na4\na"),
+  ("u/v2/p.log.1", "a1\na2\na3\na4\na5\na6\n"),
+  ("u/v2/p.log", "b1\nb2\n"),
+  ("u/v3/p.log.1", "a1\na2\na3\na4\na5\na6\n"),
+  ("u/v3/p.log", "b1\nb2\n"),
+  ("u/v10/p.log", "z1\nz2\nz"),
+  ("u/v10/p.log.1.xz", "packed"),
+  ("w/v1/p.log.1", "a1\na2\na3\na4\n"),
+  ("w/v1/p.log", "b1\nb2\nb3\nb4\nx1\n"),
+  ("w/v2/p.log.1", "a1\na2\na3\na4\n"),
+  ("w/v2/p.log", "b1\nb2\nb3\nb4\nb5\nb6\nx2\nx"),
+  ("w/v3/p.log.2", "a1\na2\na3\na4\n"),
+  ("w/v3/p.log.1", "b1\nb2\nb3\nb4\nb5\nb6\nb7\n"),
+  ("w/v3/p.log", "c1\n"),
+  ("y/v1/p.log.1", "s1\ns2\ns3\ns4\na1\na2\na3\na4\n"),
+  ("y/v1/p.log", "s1\ns2\ns3\ns4\nx1\n"),
+  ("y/v1/boot.log", "k1\nk2\nk3\nk4\nsunny\n"),
+  ("y/v2/p.log.1", "s1\ns2\ns3\ns4\na1\na2\na3\na4\n"),
+  ("y/v2/p.log", "s1\ns2\ns3\ns4\ny1\n"),
+  ("y/v2/boot.log", "k1\nk2\nk3\nk4\ncloudy\n"),
+]
+
+fn expect_text(command: Str, parts: [Text]) {
+  expect run_command(command) == CommandResult { stdout: parts.join("") }
+}
+
+fn lacks(count: Str) -> Text { "--- GAP: another copy lacks the last {count} ---\n" }
+
+test "a log reads as one text, dated by its visits" with scenarios {
+  after_merging(three_units, () => {
+    expect run_command("read h u p.log") == CommandResult {
+      stdout: "a1\na2\na3\na4\n{mark("v1")}a5\na6\nb1\nb2\n{mark("v2")}{mark("v3")}"
+        + "{unjoined}z1\nz2\n{mark("v10")}z\n",
+      stderr: "u: v10/p.log.1.xz can't be unpacked, so its lines may be missing\n",
+    }
+
+    expect run_command("read h u p.log --after v3 --until v2")
+      == refusal("\"v2\": its mark comes before that of --after")
+  })
+}
+
+test "the lines that versions share are printed once" with scenarios {
+  after_merging(three_units, () => {
+    second = "{lacks("1 line")}b5\nb6\nx2\n{mark("v2")}"
+    expect_text("read h w p.log --after v1 --until v2", [second])
+    expect_text("read h w p.log", [
+      "a1\na2\na3\na4\nb1\nb2\nb3\nb4\nx1\n{mark("v1")}",
+      second,
+      "x\n{lacks("2 lines")}b7\nc1\n{mark("v3")}",
+    ])
+  })
+}
+
+test "a banner that the unit repeated is printed each time" with scenarios {
+  after_merging(three_units, () => {
+    expect_text("read h y p.log", [
+      "s1\ns2\ns3\ns4\na1\na2\na3\na4\ns1\ns2\ns3\ns4\nx1\n{mark("v1")}",
+      "--- GAP: two visits have different contents for one file, so both are kept ---\n",
+      "s1\ns2\ns3\ns4\ny1\n{mark("v2")}",
+    ])
+
+    expect_text("read h y boot.log --after v1", [unjoined, "k1\nk2\nk3\nk4\ncloudy\n", mark("v2")])
+    expect run_command("read h y power.log")
+      == refusal("\"y/power.log\": no such log; the unit has boot.log, p.log")
+  })
+}

@@ -1,0 +1,50 @@
+// Finds the pieces that are two versions of one file, as when a power cut lost lines that a visit
+// had seen. The lines that such versions start with only have to be read once.
+import ./copies { agree, whole_lines }
+import ./overlap { Excerpt }
+import ./timeline { Piece }
+
+// Returns the whole lines that a piece starts with just as the one before does, if their gap and
+// their contents allow that they're versions.
+fn shared_start(pieces: [Piece], at: Size) -> [u8] {
+  if at == 0 or pieces[at].gap_before != :disagreement { return [] }
+
+  (first, second) = (pieces[at - 1].longest.text, pieces[at].longest.text)
+  if agree(first, second) { [] } else { whole_lines(second.common_prefix(first)) }
+}
+
+// Covers all the lines of these texts, but only once where several are alike up to there. Sorting
+// brings such texts together.
+fn without_shared_starts(texts: [[u8]]) -> List<Excerpt> {
+  sorted = texts.sorted()
+  var excerpts = List<Excerpt>()
+  for at, text in sorted {
+    from = if sorted.get(at + 1) is some(next) { text.common_prefix(next).size } else { 0 }
+    if from < text.size { excerpts.push(Excerpt { text, from }) }
+  }
+
+  excerpts
+}
+
+// Returns what one visit has at the start of two files, which the unit must have written twice.
+fn repeated_starts(pieces: [Piece]) -> List<[u8]> {
+  var starts = List<[u8]>()
+  for _, files in pieces.flat_map(piece => piece.members).group_by(file => file.visit) {
+    texts = files.map(file => file.text).sorted()
+    for at in 1..texts.size { starts.push(texts[at].common_prefix(texts[at - 1])) }
+  }
+
+  starts
+}
+
+// Returns, for each piece, the size of the lines that it shares with the version before it. That's
+// 0 if the piece before isn't a version of it.
+pub fn shared_sizes(pieces: [Piece]) -> List<Size> {
+  starts = List.filled_by(pieces.size, at => shared_start(pieces, at))
+
+  // A line is in this as often as the unit is known to have written it, or at least twice.
+  written = without_shared_starts(pieces.map(piece => piece.longest.text))
+    + without_shared_starts(repeated_starts(pieces))
+  is_proved = overlap.have_enough_passages(starts, written)
+  List.filled_by(pieces.size, at => if is_proved[at] { starts[at].size } else { 0 })
+}
