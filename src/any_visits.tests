@@ -65,6 +65,28 @@ test "a rotated file's lines are in its log, or it's named as one that can't be 
     for printed in [merged.stdout, run_command("status h").stdout] {
       expect printed.ends_with(warnings.join("")) and printed.count("unpacked") == warnings.size
     }
+
+    // Twins that differ split p.log, so a file may be in any of the logs.
+    var text = "", named = List<Text>()
+    logs = merged.stdout.lines()
+      .filter(line => line.starts_with("u: ") and line.contains(" has "))
+      .map(line => line[3..].cut(' ').0)
+    for log in logs {
+      result = run_command("read h u {log}")
+      expect result.exit_code == 0
+      text.add(result.stdout)
+      for line in result.stderr.lines() { named.push("{line}\n") }
+    }
+
+    for path, packer in packers {
+      rest = text.cut_text(text_of(path)).1
+      expect rest?.contains("--- VISIT: {path.cut('/').0} ---")
+        == if packer.can_be_unpacked { true } else { none }
+    }
+
+    // A log with no piece can't be read.
+    expect named.sorted()
+      == warnings.filter(line => logs.has("messages") or not line.contains("messages"))
   })
 }
 

@@ -1,9 +1,10 @@
 // Takes the simulated unit's visits through the real main, as named files on a disk.
 import gzip
 import random
-import server/scenarios { main_host, read_file_bytes, run_command, write_file }
+import server/scenarios { CommandResult, main_host, read_file_bytes, run_command, write_file }
 import ./copies { LogCopy }
 import ./main
+import ./plain_text { expected_text, whole_lines_of }
 import ./timeline
 import ./unit_model { expect_true_history, long_life, unit_after }
 
@@ -91,5 +92,47 @@ test "the saved history is the true one, and gives every visit back" (seed: u64)
       expect run_command("restore h u v{visit} out{visit}").exit_code == 0
       expect files_below("out{visit}") == files.map(found => file_of(found, style)).sorted()
     }
+  })
+}
+
+test "the saved history reads as the rules say, and divides at any visit" (seed: u64)
+    with scenarios {
+  set_time_limit(120s)
+  var rng = random.new(seed)
+  style = Style.all[rng.below(Style.all.size)]
+  life = [unit_model.Step.rotation, :visit] + long_life(rng.next(), 15) + [:visit, :power_cut]
+  unit = unit_after(life + long_life(rng.next(), 10), 4)
+  all = unit.copies()
+  whole = expected_text(timeline.arrange(all.filter(one => one.age > 0 or not one.text.is_empty())))
+
+  scenarios.run(main.main, autostart: false, () => {
+    deliver_and_merge(all, style, edit rng)
+    before = files_below("h")
+    expect run_command("read h u p.log") == CommandResult { stdout: whole }
+
+    for visit, files in all.group_by(found => found.visit) {
+      (until, after) = (
+        run_command("read h u p.log --until v{visit}"),
+        run_command("read h u p.log --after v{visit}"),
+      )
+      had = files.flat_map(found => whole_lines_of(found.text))
+      if had.is_empty() {
+        expect until.exit_code == 2 and after.exit_code == 2
+        continue
+      }
+
+      expect until.stdout + after.stdout == whole
+      expect until.stdout.ends_with("--- VISIT: v{visit} ---\n")
+
+      // Each line is there at least as often as one of the visit's files had it.
+      printed = whole_lines_of(until.stdout)
+      for lines in files.map(found => whole_lines_of(found.text)) {
+        for line in Set.of(lines) {
+          expect printed.count(one => one == line) >= lines.count(one => one == line)
+        }
+      }
+    }
+
+    expect files_below("h") == before
   })
 }

@@ -110,7 +110,7 @@ pub fn Unit.copies(self) -> List<LogCopy> {
   all
 }
 
-fn Unit.generation_of(self, found: LogCopy) -> Int {
+pub fn Unit.generation_of(self, found: LogCopy) -> Int {
   @on_unit_at[found.visit][found.age] else panic("it was copied")
 }
 
@@ -144,7 +144,7 @@ pub fn expect_true_history(unit: Unit) {
   }
 }
 
-fn without_resets(steps: [Step]) -> List<Step> {
+pub fn without_resets(steps: [Step]) -> List<Step> {
   steps.filter(step => step is not (:clock_reset | :reboot))
 }
 

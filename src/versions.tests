@@ -1,6 +1,7 @@
 import random
 import ./samples { copies_of, lines }
 import ./timeline { Gap }
+import ./unit_model { long_life, unit_after, without_resets }
 
 // Returns the lines that each version shares with the one before it.
 fn shared_texts(visits: [List<Text>]) -> List<Text> {
@@ -68,4 +69,13 @@ test "the four lines may come after any number that don't count" {
   complaints = "battery low\n".repeat(each(339, 340, 341, 2000))
   expect shared_texts(differing_after(complaints + b)) == [complaints + b]
   expect shared_texts(differing_after(complaints + lines("b", 3))) == []
+}
+
+test "two files that a simulated unit wrote are never taken for versions of one" (seed: u64) {
+  unit = unit_after(without_resets(long_life(seed, 40)), each(0, 4))
+  pieces = timeline.arrange(unit.copies())
+  for at, size in shared_sizes(pieces) {
+    if size == 0 { continue }
+    expect unit.generation_of(pieces[at].longest) == unit.generation_of(pieces[at - 1].longest)
+  }
 }
