@@ -41,6 +41,10 @@ make_visit $((visits - 1)) last
 cp last/power.log "unit/$(printf %05d $((2 * visits + 3)))"
 [ "$(cat history/u/logs/power.log/* | cksum)" = "$(cat unit/* | cksum)" ]
 
+# The last visit came in the middle of a line, which awk ends, as read does.
+"$PROGRAM" read history u power.log > text
+[ "$(grep -v '^--- VISIT: ' text | cksum)" = "$(awk 1 unit/* | cksum)" ]
+
 for visit in 0 7 $((visits / 2)); do
   make_visit "$visit" "expected$visit"
   "$PROGRAM" restore history u "v$visit" "restored$visit"

@@ -18,3 +18,7 @@ awk 'BEGIN {
 
 timeout 40 "$PROGRAM" merge visits history --keep > out
 grep -q 'errors.log has 2,409 pieces, .* and 0 gaps' out
+
+timeout 40 "$PROGRAM" read history u errors.log > text
+[ "$(grep -c '^no errors$' text)" = 2409 ]
+[ "$(grep -c '^--- VISIT: ' text)" = 48 ]

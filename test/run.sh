@@ -52,6 +52,15 @@ diff -r original restored
 seq 1 20 > expected
 cat history/odd/logs/p.log/* | cmp - expected
 
+# A log is read byte for byte, by its own name or the one that status shows.
+printf 'a\r\n--- VISIT: v1 ---\n\000\377\n' > expected
+shown=$("$PROGRAM" status history | sed -n 's/^odd: \(not.*\) has .*/\1/p')
+for name in "$(printf 'not\377utf8\n\033[2J.log')" "$shown"; do
+  expect_exit 0 "$PROGRAM" read history odd "$name"
+  cmp out expected
+done
+expect_exit 101 sh -c '"$PROGRAM" read history odd p.log > /dev/full'
+
 # Times play no part. The lines' run backward, and so do those of the files and the folders.
 days_ago() { for day in $(seq "$1" "$2"); do date -u -d "2020-01-01 $day days ago" +%FT%TZ; done; }
 mkdir -p visits/late/v1 visits/late/v2 visits/late/v3
@@ -114,3 +123,13 @@ expect_text out 'u/v4: already merged, removed'
 
 # A backup that holds the history's lock keeps a merge waiting.
 expect_exit 124 flock history timeout 1 "$PROGRAM" merge visits history
+
+# A read waits for a merge's lock, but not for another reader's.
+expect_exit 124 flock history timeout 1 "$PROGRAM" read history u p.log
+expect_exit 0 flock --shared history timeout 20 "$PROGRAM" read history u p.log
+
+# A read that's stuck on its output, as in a pager, holds no lock.
+mkdir -p visits/long/v1
+seq 1 200000 > visits/long/v1/p.log
+expect_exit 0 "$PROGRAM" merge visits history
+"$PROGRAM" read history long p.log | { read -r first; flock --nonblock history true; }
