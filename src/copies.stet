@@ -12,7 +12,12 @@ pub data LogCopy { visit: Int, series: Int, age: Int, text: [u8] }
 pub fn agree(a: [u8], b: [u8]) -> Bool { a.starts_with(b) or b.starts_with(a) }
 
 // Leaves off a last line that was cut short.
-pub fn whole_lines(text: [u8]) -> [u8] { text[..(text.find_last('\n') else -1) + 1] }
+pub fn whole_lines(text: [u8]) -> [u8] {
+  claim text.starts_with(result) and (result.size == 0 or text[result.size - 1] == '\n')
+  claim every i in result.size..text.size { text[i] != '\n' }
+
+  text[..(text.find_last('\n') else -1) + 1]
+}
 
 // The order that the modules which take a list of copies rely on: by series, and oldest file first.
 // A series has at most one copy of each age.

@@ -211,6 +211,10 @@ pub fn find_log(edit history: History, name: Str) -> Log {
 
 // Each copy's `visit` is a position in the history.
 pub fn Log.pieces(self, pool: Pool) -> List<timeline.Piece> {
+  claim every piece in result {
+    every member in piece.members { piece.longest.text.starts_with(member.text) }
+  }
+
   timeline.arrange(copies_in(pool, @files))
 }
 

@@ -70,6 +70,19 @@ fn Range.select(self, parts: [Part], visit_names: [Text]) -> [Part] {
   parts[from..to]
 }
 
+// For any visit with a mark, --until ends with that mark, and --after has exactly the rest.
+pub fn ranges_meet(parts: [Part], visit_names: [Text], name: Text) -> Bool {
+  claim if find_name(visit_names, name) is some(visit) and transcript.marks_visit(parts, visit) {
+    succeeds and result
+  }
+
+  until = Range { after: none, until: name }.select(parts, visit_names)
+  after = Range { after: name, until: none }.select(parts, visit_names)
+  until + after == parts
+    and until.last() is some(:visit(visit))
+    and find_name(visit_names, name) == visit
+}
+
 pub fn run(history_path: Path, unit_name: Str, log_name: Str, range: Range) {
   claim never uses files except [files.read, io.Folder.lock]
 

@@ -4,9 +4,30 @@ import ./copies { agree, whole_lines }
 import ./overlap { Excerpt }
 import ./timeline { Piece }
 
+// Whether a piece's first `size` bytes are whole lines that the piece before has at the same place,
+// and all such lines, and the two differ on one file.
+pub spec fn is_shared(pieces: [Piece], at: Int, size: Int) -> Bool {
+  0 < at < pieces.size and pieces[at].gap_before == :disagreement and {
+    (first, second) = (pieces[at - 1].longest.text, pieces[at].longest.text)
+    0 < size < min(first.size, second.size)
+      and second[size - 1] == '\n'
+      and (every i in 0..size { first[i] == second[i] })
+      and any fork in size..min(first.size, second.size) {
+        first[fork] != second[fork] and every i in size..fork { second[i] != '\n' }
+      }
+  }
+}
+
+pub spec fn are_shared(pieces: [Piece], sizes: [Size]) -> Bool {
+  sizes.size == pieces.size
+    and every at in 0..pieces.size { sizes[at] == 0 or is_shared(pieces, at, sizes[at]) }
+}
+
 // Returns the whole lines that a piece starts with just as the one before does, if their gap and
 // their contents allow that they're versions.
 fn shared_start(pieces: [Piece], at: Size) -> [u8] {
+  claim result.size == 0 or is_shared(pieces, at, result.size)
+
   if at == 0 or pieces[at].gap_before != :disagreement { return [] }
 
   (first, second) = (pieces[at - 1].longest.text, pieces[at].longest.text)
@@ -40,6 +61,8 @@ fn repeated_starts(pieces: [Piece]) -> List<[u8]> {
 // Returns, for each piece, the size of the lines that it shares with the version before it. That's
 // 0 if the piece before isn't a version of it.
 pub fn shared_sizes(pieces: [Piece]) -> List<Size> {
+  claim are_shared(pieces, result)
+
   starts = List.filled_by(pieces.size, at => shared_start(pieces, at))
 
   // A line is in this as often as the unit is known to have written it, or at least twice.
