@@ -153,13 +153,8 @@ fn visit_marks(pieces: [Piece], shared: [Size], visit_names: [Text]) -> List<Mar
       every member in pieces[i].members { is_covered(marks, shared, i, member) }
     }
 
-    for done, member in piece.members {
+    for member in piece.members {
       invariant are_placed(marks, shared)
-      invariant every i in 0..at {
-        every other in pieces[i].members { is_covered(marks, shared, i, other) }
-      }
-
-      invariant every i in 0..done { is_covered(marks, shared, at, piece.members[i]) }
 
       move_mark_past(edit marks, shared, at, member)
     }

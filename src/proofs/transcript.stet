@@ -81,7 +81,6 @@ proof fn comes_before(pieces: [Piece], shared: [Size], at: Int, i: Int, mark: Ma
   decreases at
   claim position(pieces, shared, at, i) < size_before(pieces, shared, mark)
 
-  byte_is_kept(pieces, shared, at, i)
   if at < mark.piece { kept_grows(pieces, shared, at + 1, mark.piece) }
   if at > mark.piece { comes_before(pieces, shared, at - 1, i, mark) }
 }
