@@ -15,7 +15,8 @@ for visit in $(seq 1 "$visits"); do
   { lines "$visit" 1 15000; echo "lost $visit"; } | tee "$folder/power.log" >> expected
   echo "--- VISIT: v$visit ---" >> expected
   if [ "$visit" != "$visits" ]; then
-    { echo '--- GAP: another copy lacks the last 1 line ---'; lines "$visit" 15001 20000; } >> expected
+    echo '--- GAP: another copy lacks the last 1 line ---' >> expected
+    lines "$visit" 15001 20000 >> expected
   fi
 done
 
