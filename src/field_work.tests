@@ -100,7 +100,11 @@ test "the saved history reads as the rules say, and divides at any visit" (seed:
   set_time_limit(120s)
   var rng = random.new(seed)
   style = Style.all[rng.below(Style.all.size)]
-  life = [unit_model.Step.rotation, :visit] + long_life(rng.next(), 15) + [:visit, :power_cut]
+
+  // The first visit finds only empty files, so it has no mark.
+  emptied = List.filled(3, unit_model.Step.power_cut)
+  start = emptied + [:rotation] + emptied + [:visit, :rotation, :visit]
+  life = start + long_life(rng.next(), 15) + [:visit, :power_cut]
   unit = unit_after(life + long_life(rng.next(), 10), 4)
   all = unit.copies()
   whole = expected_text(timeline.arrange(all.filter(one => one.age > 0 or not one.text.is_empty())))
