@@ -6,7 +6,8 @@ None.
 ## Rules that must always hold
 1. A visit folder is removed only when every byte in it can be recovered from the history.
 2. A visit that's in the history can always be recovered, whatever is merged later, and even if the
-   power fails during a merge.
+   power fails during a merge or a move. It only leaves by its own move, once all of it is safely
+   in OUT.
 3. Lines that the unit really repeated are kept.
 4. Pieces with too little overlap to prove a join stay separate.
 5. Wherever something may be missing between two pieces, a gap is marked.
@@ -21,6 +22,9 @@ None.
     place. Lines that the unit really repeated are printed each time.
 11. Every gap has a mark in what `read` prints.
 12. `read` changes no file.
+13. With `--move`, OUT has just what `restore` would have given without it.
+14. A move that's refused leaves the history as it was.
+15. A move changes no other unit's history.
 
 ## Other rules
 - A file is a log if its name ends in .log, or if any visit has a numbered copy of it: NAME.2, or
@@ -48,7 +52,8 @@ None.
 - No gap is marked before a log's first piece or after its last.
 - Copies that differ partway, as when a power cut lost the last lines, are both kept in full.
 - A folder with a merged visit's name is that visit if it holds nothing that the visit didn't.
-  Otherwise it's a new one, NAME~2, and such visits sort in the order that they arrived.
+  Otherwise it's a new one, and takes the first of NAME, NAME~2, NAME~3 and so on that's free. So
+  such visits sort in the order that they arrived, unless a move has freed an earlier name.
 - A folder isn't merged or removed if it has no log, or a file that can't be read or is open for
   writing. Linux only reveals that last for a user's own files on a local disk, or to root.
 - A folder with an index.sha256 is taken for a history. Nothing in it is merged or removed, nor is a
@@ -56,11 +61,16 @@ None.
 - A visit with a link, a pipe, a device or another disk mounted in it has its files merged, and is
   kept. Links are never followed, so a unit or a visit that's itself a link is passed over.
 - If a removal stops partway, what's left stays until the next merge. All that went can be restored.
-- A unit's own folder, and loose files in it, are never removed.
+- A unit's own folder in VISITS, and loose files in it, are never removed.
 - Restoring gives back names, bytes and empty folders, but not times, owners or permissions. It
   needs a new folder, and works as long as the index and that visit's own files are undamaged.
 - A unit whose history is damaged, or has a file that someone added, isn't merged until that's
-  mended.
+  mended. Nor is a visit moved out of it, and no OUT is made.
+- A move works the unit's logs out again from the visits that stay, by today's rules. So it can also
+  open a gap, undo a join, or make a file such as `messages` no longer a log.
+- A move only takes a unit that `status` would list, and not a hidden folder or a path to one.
+- A move never removes OUT. If the disk fails once OUT is whole, it exits 2 if the visit is still in
+  the history, and 1 if it's gone or that can't be told.
 - A unit whose history is a link isn't merged or restored. `status` takes any link in HISTORY for
   such a unit, wherever it leads, unless it's hidden. It names it as trouble, and goes on.
 - Runs that share a folder wait for each other, by an flock on it. A backup can take the same lock.
