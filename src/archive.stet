@@ -8,7 +8,7 @@ import ./pool { Pool }
 import ./saved { Saved, write_draft }
 import ./visits
 
-// The tree that's being written, or the one that it has just replaced.
+// The tree that's being written, or one that has just been replaced or removed.
 const draft = ".loghistory-draft"
 
 // On a disk that can't swap two names, a unit's old tree waits here until the new one is in place.
@@ -164,5 +164,13 @@ pub fn Archive.save(self, unit: Str, present: read Index?, pool: Pool, layout: L
     fail e
   }
 
+  @settle()
+}
+
+// Takes a unit's tree out of the history, durably and in one step, and then deletes it.
+pub fn Archive.remove_unit(self, unit: Str) {
+  // An older tree of this unit that was left aside would come back in its place.
+  @settle()
+  @root.rename_new(unit, draft)
   @settle()
 }

@@ -72,3 +72,30 @@ test "a history that was changed, or has a stranger's file in it, isn't built on
   expect add_visit("v2", second()) fails Problem { .. }
   expect Fs.files[path] == "changed".bytes
 }
+
+test "a unit is removed whole or not at all, at any point of a power cut" {
+  add_visit("v1", first())
+  Disk.power_loss_after = each(0..30)
+  was_removed = {
+    Archive.open_to_edit("h").remove_unit("u")
+    true
+  } catch _ {
+    false
+  }
+
+  Disk.restart(each(0..4))
+
+  left = recover("v1")
+  expect left is none or (left == first() and not was_removed)
+  _ = Archive.open_to_edit("h")
+  expect recover("v1") == left
+  expect io.list_names("h") == if left is none { [] } else { ["u"] }
+}
+
+test "an older tree that was left aside doesn't come back when its unit is removed" {
+  add_visit("v1", first())
+  archive = Archive.open_to_edit("h")
+  Fs.write_file("h/{aside}/u/index.json", "older")
+  archive.remove_unit("u")
+  expect io.list_names("h") == []
+}
