@@ -34,6 +34,14 @@ pub fn Archive.open_to_edit(path: Path) -> Archive {
   archive
 }
 
+// Like `open_to_edit`, but it fails if there's no history, and changes nothing. It has to be
+// settled before a save.
+pub fn Archive.open_unsettled(path: Path) -> Archive {
+  root = io.Folder.open_to_edit(path)
+  lock = root.lock()
+  Archive { root, lock }
+}
+
 // Waits until no other run is changing the history.
 pub fn Archive.open_to_read(path: Path) -> Archive {
   root = io.Folder.open_to_read(path)
@@ -65,7 +73,7 @@ spec fn is_in_place(unit: Str) -> Bool {
 }
 
 // Cleans up after a save, whether or not it finished. Every unit's tree is then in place, durably.
-fn Archive.settle(self) {
+pub fn Archive.settle(self) {
   // It only removes leftovers, and only once every tree that was set aside has one in its place,
   // and the history's folder has been synced since.
   claim before io.Folder.remove_tree(_, path, _) {

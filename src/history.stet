@@ -57,6 +57,9 @@ pub fn History.admit(edit self, folder_name: Str, take contents: Contents) -> Ad
   Admission { name, is_new: true }
 }
 
+// The visit's bytes stay in the pool, but a plan only saves those that some visit has.
+pub fn History.forget(edit self, name: Str) { @visits.retain(visit => visit.name != name) }
+
 // Whether a later visit was filed under this one's name with all that it holds, as when a copy is
 // merged before it's finished. Had they come the other way round, this one wouldn't be recorded.
 pub fn History.is_superseded(self, position: Int) -> Bool {

@@ -16,7 +16,7 @@ type Command =
   // print a log as one text, with a mark where each visit fell
   | read(history: cli.File, unit: Text, log: Text, ReadOptions)
   // make a visit's folder again, as OUT
-  | restore(history: cli.File, unit: Text, visit: Text, out: cli.File)
+  | restore(history: cli.File, unit: Text, visit: Text, out: cli.File, RestoreOptions)
 
 data MergeOptions {
   keep: Bool,  // leave the visit folders where they are
@@ -25,6 +25,10 @@ data MergeOptions {
 data ReadOptions {
   after: Text?,  // print only what follows this visit's mark
   until: Text?,  // stop after this visit's mark
+}
+
+data RestoreOptions {
+  move: Bool,  // also take the visit out of the unit's history
 }
 
 Command is cli.Cli
@@ -37,7 +41,9 @@ fn run(command: Command, edit report: Report) {
     :status(history) => status.run(history.path(), edit report)
     :read(history, unit, log, ReadOptions { after, until }) =>
       reading.run(history.path(), unit, log, reading.Range { after, until })
-    :restore(history, unit, visit, out) => restore.run(history.path(), unit, visit, out.path())
+    :restore(history, unit, visit, out, options) if options.move =>
+      restore.move_out(history.path(), unit, visit, out.path())
+    :restore(history, unit, visit, out, _) => restore.run(history.path(), unit, visit, out.path())
   }
 }
 
@@ -54,7 +60,7 @@ fn main() -> u8 {
 spec fn is_on_the_command_line(path: Path) -> Bool {
   any cli.read<Command> returned command {
     match command {
-      :merge(first, second, _) | :restore(first, _, _, second) =>
+      :merge(first, second, _) | :restore(first, _, _, second, _) =>
         identical(path, first.path()) or identical(path, second.path())
       :status(history) | :read(history, _, _, _) => identical(path, history.path())
     }

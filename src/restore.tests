@@ -1,0 +1,219 @@
+// These tests run the real `restore --move` on a simulated machine.
+import file_details
+import gzip
+import io
+import server/scenarios {
+  CommandResult, main_host, read_file, read_file_bytes, run_command, write_file,
+}
+import ./main
+import ./samples { files_below, lines }
+import ./timeline { Gap }
+
+const a = lines("a", 9)
+const b = lines("b", 9)
+const c = lines("c", 9)
+
+// Merges these files, whose paths are below the folder of visits, into the history h.
+fn merge_files(files: [(Text, Text)]) -> Text {
+  for (path, text) in files { write_file("v/{path}", text) }
+  result = run_command("merge v h")
+  expect result.exit_code == 0
+  result.stdout
+}
+
+fn after_merging(files: [(Text, Text)], scene: fn()) {
+  scenarios.run(main.main, autostart: false, () => {
+    _ = merge_files(files)
+    scene()
+  })
+}
+
+fn printed(stdout: Text) -> CommandResult { CommandResult { stdout } }
+
+fn refusal(message: Str) -> CommandResult {
+  CommandResult { exit_code: 2, stderr: "loghistory: {message}\n" }
+}
+
+fn exists(path: Path) -> Bool { main_host().run_function(() => io.exists(path)) }
+
+fn snapshot(folder: Str) -> List<(Text, List<u8>?)> {
+  files_below(folder).map(path => (path, read_file_bytes(path)))
+}
+
+test "a misfiled visit is moved to its own unit, with all that it brought" with scenarios {
+  files: List<(Text, Text)> = [
+    ("u/v1/p.log", "a1\na2\na3\na4\n"),
+    ("u/v2/p.log", "w1\nw2\nw3\nw4\nw5\nw6\n"),
+    ("u/v2/modem.log", "m1\nm2\n"),
+    ("u/v2/modem.log.1.xz", "packed"),
+    ("u/v2/notes.txt", "roof unit\n"),
+    ("u/v3/p.log.1", "a1\na2\na3\na4\na5\na6\n"),
+    ("u/v3/p.log", "b1\nb2\nb3\nb4\n"),
+    ("w/v1/p.log", "w1\nw2\nw3\nw4\n"),
+    ("x/v1/p.log", "x1\nx2\nx3\nx4\n"),
+  ]
+
+  logs_of_u = "u: p.log has 2 pieces, 30 bytes and 0 gaps\n"
+  logs_of_w = """
+    w: modem.log has 1 piece, 6 bytes and 0 gaps
+    w: p.log has 1 piece, 18 bytes and 0 gaps
+    w: v2/modem.log.1.xz can't be unpacked, so its lines may be missing
+
+    """
+
+  after_merging(files, () => {
+    expect run_command("status h").stdout.contains("u: p.log has 3 pieces, 48 bytes and 1 gap\n")
+    expect run_command("restore h u v2 v/w --move") == refusal("\"v/w\": it already exists")
+    expect run_command("restore h u v2 v/w/v2 --move") == printed("u/v2: moved out\n{logs_of_u}")
+    expect files_below("h/u") == [
+      "h/u/index.json",
+      "h/u/index.sha256",
+      "h/u/logs/p.log/000001.log",
+      "h/u/logs/p.log/000002.log",
+    ]
+    expect run_command("read h u p.log")
+      == printed("a1\na2\na3\na4\n--- VISIT: v1 ---\na5\na6\nb1\nb2\nb3\nb4\n--- VISIT: v3 ---\n")
+    expect run_command("merge v h") == printed("w/v2: merged, removed\n{logs_of_w}")
+
+    expect run_command("restore h x v1 out --move") == printed("x/v1: moved out\n")
+    expect not exists("h/x") and read_file("out/p.log") == "x1\nx2\nx3\nx4\n"
+    expect run_command("restore h u v2 again --move")
+      == refusal("\"u/v2\": no such visit in the history")
+    expect run_command("status h")
+      == printed("u/v1: 1 file\nu/v3: 2 files\n{logs_of_u}w/v1: 1 file\nw/v2: 4 files\n{logs_of_w}")
+  })
+}
+
+test "the lines that only it had go from a piece, and a gap that it closed opens" with scenarios {
+  files: List<(Text, Text)> = [
+    ("u/v1/p.log", lines("a", 5)),
+    ("u/v2/p.log.1", a),
+    ("u/v2/p.log", lines("b", 5)),
+    ("u/v3/p.log", b),
+  ]
+
+  after_merging(files, () => {
+    expect run_command("restore h u v2 out --move") == printed("""
+      u/v2: moved out
+      u: p.log has 2 pieces, 56 bytes and 1 gap
+        logs/p.log/000002.gap: {Gap.unjoined.reason}
+
+      """)
+    expect read_file("h/u/logs/p.log/000001.log") == lines("a", 5)
+  })
+}
+
+test "a file that was stored once, under the moved visit, stays for the others" with scenarios {
+  scenarios.run(main.main, autostart: false, () => {
+    for visit in ["v1", "v2"] {
+      write_file("v/u/{visit}/p.log.1.gz", gzip.compress(a))
+      write_file("v/u/{visit}/unit.conf", "id=7")
+    }
+
+    _ = merge_files([])
+    expect run_command("restore h u v1 out --move").exit_code == 0
+    expect files_below("h/u/other") == ["h/u/other/v2/p.log.1.gz", "h/u/other/v2/unit.conf"]
+    expect run_command("restore h u v2 kept") == CommandResult {}
+    expect read_file("kept/unit.conf") == "id=7"
+  })
+}
+
+test "a unit stays when its last log goes, if it still has a visit" with scenarios {
+  after_merging([("u/v1/messages", a), ("u/v2/messages.1", b)], () => {
+    expect run_command("restore h u v2 out --move") == printed("u/v2: moved out\n")
+    expect run_command("status h") == printed("u/v1: 1 file\n")
+    expect read_file("h/u/other/v1/messages") == a
+  })
+}
+
+test "other visits keep their names, and a moved one is new when it's filed again" with scenarios {
+  after_merging([("u/v1/p.log", a)], () => {
+    expect merge_files([("u/v1/p.log", b)]).starts_with("u/v1: merged as v1~2, removed\n")
+    before = run_command("read h u p.log")
+
+    expect run_command("restore h u v1 v/u/v1 --move").exit_code == 0
+    expect run_command("status h")
+      == printed("u/v1~2: 1 file\nu: p.log has 1 piece, 36 bytes and 0 gaps\n")
+    expect merge_files([]).starts_with("u/v1: merged, removed\n")
+    expect run_command("read h u p.log") == before
+
+    expect run_command("restore h u v1~2 out --move").stdout.starts_with("u/v1~2: moved out\n")
+    expect read_file("out/p.log") == b and read_file("h/u/logs/p.log/000001.log") == a
+  })
+}
+
+test "what restore refuses is refused in the same words, and nothing is changed" with scenarios {
+  after_merging(
+    [("u/v1/p.log", a), ("u/v2/p.log", b), ("w/v1/p.log", c), ("x/v1/p.log", c)],
+    () => {
+      write_file("h/x/logs/p.log/000001.log", "edited")
+      write_file("h/.loghistory-draft/index.json", "what a killed merge left")
+      main_host().run_function(() => file_details.make_symlink("/here/h/u", "h/link"))
+      before = snapshot("h")
+
+      operands = each(
+        "h u v9 out",
+        "h y v1 out",
+        "missing u v1 out",
+        "h u v1 v",
+        "h w v1 v",
+        "h u v1 nowhere/out",
+        "h u v1 h/w/out",
+        "h x v1 out",
+        "h link v1 out",
+        "h ../h/u v1 out",
+      )
+      refused = run_command("restore {operands} --move")
+      expect refused.exit_code == 2 and refused.stdout == ""
+      expect snapshot("h") == before and not exists("out") and not exists("missing")
+      expect run_command("restore {operands}") == refused
+    },
+  )
+}
+
+test "a move also needs the rest of the unit's history to be sound" with scenarios {
+  after_merging([("u/v1/p.log", a), ("u/v2/p.log", b), ("w/v1/p.log", c)], () => {
+    (unit, path, reason) = each(
+      ("u", "logs/p.log/000003.log", "damaged or edited since it was saved"),
+      ("u", "notes.txt", "not part of the history; move it out"),
+      ("w", "notes.txt", "not part of the history; move it out"),
+    )
+    write_file("h/{unit}/{path}", "mine")
+    before = snapshot("h")
+    expect run_command("restore h {unit} v1 out --move") == refusal("\"h/{unit}/{path}\": {reason}")
+    expect snapshot("h") == before and not exists("out")
+    expect run_command("restore h {unit} v1 out") == CommandResult {}
+  })
+}
+
+test "a tree that isn't one of the history's units isn't changed" with scenarios {
+  after_merging([("u/v1/p.log", a), ("w/v1/p.log", b)], () => {
+    main_host().run_function(() => {
+      io.rename("h/w", "h/.loghistory-draft")
+      io.make_folders("office")
+      io.rename("h", "office/h")
+    })
+
+    before = snapshot("office")
+    (history, unit) = each(("office", "h/u"), ("office/h", ".loghistory-draft"))
+    expect run_command("restore {history} {unit} v1 out --move")
+      == refusal("\"{unit}\": no such unit in the history")
+    expect snapshot("office") == before and not exists("out")
+  })
+}
+
+test "a visit is moved out of a tree that a killed merge left aside" with scenarios {
+  after_merging([("u/v1/p.log", a), ("u/v2/p.log", b)], () => {
+    for (visit, left) in [("v1", "u"), ("v2", "")] {
+      main_host().run_function(() => {
+        io.make_folders("h/.loghistory-aside")
+        io.rename("h/u", "h/.loghistory-aside/u")
+      })
+
+      expect run_command("restore h u {visit} {visit} --move").exit_code == 0
+      expect main_host().run_function(() => io.list_names("h")).join(" ") == left
+    }
+
+    expect read_file("v1/p.log") == a and read_file("v2/p.log") == b
+  })
+}
