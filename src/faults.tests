@@ -3,7 +3,7 @@ import server/scenarios {
   CommandResult, check_concurrent, main_host, power_loss, read_file, run_command, write_file,
 }
 import ./main
-import ./samples { lines }
+import ./samples { files_below, lines }
 
 const a = lines("a", 9)
 const b = lines("b", 9)
@@ -46,6 +46,8 @@ fn expect_nothing_lost(out: Str) {
     }
   }
 }
+
+fn printed(stdout: Str) -> CommandResult { CommandResult { stdout } }
 
 const finished = """
   u/v1: 2 files
@@ -119,6 +121,77 @@ test "two commands at once act as if one ran after the other" with scenarios {
     ("read h u p.log", "merge in h"),
   )
   with_two_visits_waiting(() => check_concurrent(first, second))
+}
+
+// The unit u has all three visits, and w has one, which is its only one.
+fn with_two_units_merged(scene: fn()) {
+  with_two_visits_waiting(() => {
+    write_file("in/w/v1/p.log", a)
+    expect run_command("merge in h").exit_code == 0
+    scene()
+  })
+}
+
+// The paths below a folder, each with its file's text.
+fn texts_below(folder: Str) -> List<(Text, Text?)> {
+  files_below(folder).map(path => (Text(path.trim_prefix(folder)), read_file(path)))
+}
+
+test "whatever fails in a move, the visit is whole in OUT or the history is as it was"
+    with scenarios {
+  set_time_limit(300s)
+  with_two_units_merged(() => {
+    can_swap = each(true, false)
+    main_host().edit_disk((edit disk) => disk.supports_swaps = can_swap)
+    status_of_w = "w/v1: 1 file\nw: p.log has 1 piece, 36 bytes and 0 gaps\n"
+    (unit, visit, other, after) = each(
+      (
+        "u",
+        "v3",
+        "w",
+        "u/v1: 2 files\nu/v2: 2 files\nu: p.log has 3 pieces, 92 bytes and 0 gaps\n{status_of_w}",
+      ),
+      ("w", "v1", "u", finished),
+    )
+    expect run_command("restore h {unit} {visit} copy").exit_code == 0
+    other_files = texts_below("h/{other}")
+
+    result = simulate(() => run_command("restore h {unit} {visit} out --move"))
+    if each(true, false) { power_loss() }
+    expect texts_below("h/{other}") == other_files
+    if result.exit_code == 2 { expect result.stdout == "" }
+
+    status = run_command("status h")
+    if status == printed(after) {
+      expect result.exit_code != 2 and texts_below("out") == texts_below("copy")
+    } else {
+      expect result.exit_code != 0 and status == printed(finished + status_of_w)
+      expect run_command("restore h {unit} {visit} again --move").exit_code == 0
+      power_loss()
+      expect texts_below("again") == texts_below("copy")
+      expect run_command("status h") == printed(after)
+    }
+  })
+}
+
+test "a move and another command at once act as if one ran after the other" with scenarios {
+  set_time_limit(300s)
+  move = "restore h u v2 in/w/v2 --move"
+  (first, second) = each(
+    (move, "merge in h"),
+    ("merge in h", move),
+    (move, "restore h u v2 out --move"),
+    (move, "restore h u v1 out --move"),
+    (move, "status h"),
+    ("restore h u v2 out", move),
+    ("restore h w v1 out --move", "merge in h"),
+  )
+
+  with_two_units_merged(() => {
+    write_file("in/u/v4/p.log", c + a)
+    write_file("in/w/v4/p.log", a + b)
+    check_concurrent(first, second)
+  })
 }
 
 test "a file that a technician adds during a merge isn't lost" with scenarios {

@@ -42,7 +42,7 @@ fn run(command: Command, edit report: Report) {
     :read(history, unit, log, ReadOptions { after, until }) =>
       reading.run(history.path(), unit, log, reading.Range { after, until })
     :restore(history, unit, visit, out, options) if options.move =>
-      restore.move_out(history.path(), unit, visit, out.path())
+      restore.move_out(history.path(), unit, visit, out.path(), edit report)
     :restore(history, unit, visit, out, _) => restore.run(history.path(), unit, visit, out.path())
   }
 }

@@ -6,7 +6,7 @@ import ./archive { Archive }
 import ./history { Contents }
 import ./layout
 import ./problem { Problem }
-import ./report { describe_logs, say }
+import ./report { Report, describe_logs, say }
 import ./saved
 
 fn fail_if_inside(out_path: Path, history_path: Path) {
@@ -37,7 +37,13 @@ pub fn run(history_path: Path, unit: Str, visit: Str, out_path: Path) {
   write_out(out_path, contents)
 }
 
-pub fn move_out(history_path: Path, unit: Str, visit: Str, out_path: Path) {
+// It's false if the history can't be read.
+fn surely_has(archive: Archive, unit: Str, visit: Str) -> Bool {
+  present = archive.unit(unit) catch _ { return false }
+  present is some(tree) and tree.index.visits.any(receipt => receipt.name == visit)
+}
+
+pub fn move_out(history_path: Path, unit: Str, visit: Str, out_path: Path, edit report: Report) {
   fail_if_inside(out_path, history_path)
 
   archive = Archive.open_unsettled(history_path)
@@ -55,11 +61,21 @@ pub fn move_out(history_path: Path, unit: Str, visit: Str, out_path: Path) {
   planned = layout.plan(edit history)
   write_out(out_path, contents)
 
-  if history.visits.is_empty() {
-    archive.remove_unit(unit)
-  } else {
-    archive.settle()
-    archive.save(unit, present.index, history.pool, planned)
+  {
+    if history.visits.is_empty() {
+      archive.remove_unit(unit)
+    } else {
+      archive.settle()
+      archive.save(unit, present.index, history.pool, planned)
+    }
+  } catch e {
+    // The disk may have failed after the old tree went, and OUT mustn't then pass for a spare copy.
+    if surely_has(archive, unit, visit) {
+      fail Problem { path: "{unit}/{visit}", reason: "restored, but not moved out: {e}" }
+    }
+
+    report.trouble("{unit}/{visit} may now be only in {out_path.display()}, so keep that: {e}")
+    return
   }
 
   say("{unit}/{visit}: moved out")

@@ -217,3 +217,24 @@ test "a visit is moved out of a tree that a killed merge left aside" with scenar
     expect read_file("v1/p.log") == a and read_file("v2/p.log") == b
   })
 }
+
+test "if the disk fails once OUT is whole, the move says whether OUT may be the only copy"
+    with scenarios {
+  after_merging([("u/v1/p.log", a), ("u/v2/p.log", b)], () => {
+    before = snapshot("h")
+    main_host().edit_disk((edit disk) => disk.free_bytes = a.size + 10)
+    full = run_command("restore h u v1 spare --move")
+    expect full.exit_code == 2 and full.stdout == ""
+    expect full.stderr.starts_with("loghistory: \"u/v1\": restored, but not moved out: ")
+    expect snapshot("h") == before and read_file("spare/p.log") == a
+
+    // The new tree can take its place, but the old one can't be deleted.
+    main_host().edit_disk((edit disk) => disk.free_bytes = 1_000_000)
+    main_host().run_function(() => file_details.chmod("h/u/logs", 0o555))
+    late = run_command("restore h u v1 out --move")
+    expect late.exit_code == 1 and late.stdout == ""
+    expect late.stderr.starts_with("loghistory: u/v1 may now be only in out, so keep that: ")
+    expect read_file("out/p.log") == a
+    expect run_command("status h").stdout.starts_with("u/v2: 1 file\n")
+  })
+}
