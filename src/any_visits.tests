@@ -141,3 +141,59 @@ test "whatever a visit and its files are called, it's merged, and can be restore
     }
   })
 }
+
+// A file that's the start of one of a few generations, so that visits overlap.
+data DrawnFile { path: DrawnPath, packer: Packer, generation: Small, line_count: Small }
+type Small = Int where 0 <= it <= 3
+
+table DrawnPath | name: Str {
+  live          | "p.log"
+  zero          | "p.log.0"
+  first         | "p.log.1"
+  second        | "p.log.2"
+  twin          | "modem/p.log"
+  bare          | "messages"
+  bare_rotated  | "messages.1"
+  note          | "etc/note"
+}
+
+fn copy_in(folder: Str, files: [DrawnFile]) {
+  // Each visit has a log that doesn't depend on the others, or it might not be merged.
+  write_file("{folder}/boot.log", "")
+  for file in files {
+    text = lines("generation {file.generation}", file.line_count * 4)
+    write_file("{folder}/{file.path.name}{file.packer.suffix}", pack(text, file.packer))
+  }
+}
+
+fn tree(folder: Str) -> List<(Text, List<u8>?)> {
+  files_below(folder).map(path => (Text(path.trim_prefix(folder)), read_file_bytes(path)))
+}
+
+test "a move leaves the history that the other visits would have made alone" (
+  earlier: Few<Few<DrawnFile>>,
+  misfiled: Few<DrawnFile>,
+  later: Few<Few<DrawnFile>>,
+) with scenarios {
+  set_time_limit(120s)
+  scenarios.run(main.main, autostart: false, () => {
+    // A test only sees a linked file under one of its names.
+    main_host().edit_disk((edit disk) => disk.supports_links = false)
+    moved = "v{earlier.size}"
+    for number, files in earlier + [misfiled] + later {
+      copy_in("in/u/v{number}", files)
+      if number != earlier.size { copy_in("rest/u/v{number}", files) }
+    }
+
+    for folder in ["in", "rest"] { copy_in("{folder}/w/{moved}", misfiled) }
+    original = tree("in/u/{moved}")
+    expect run_command("merge in h").exit_code == 0
+    alone = run_command("merge rest expected")
+    expect alone.exit_code == 0
+
+    logs = alone.stdout.cut_text("w/{moved}: ").0.lines().filter(line => not line.starts_with("u/"))
+    result = run_command("restore h u {moved} out --move")
+    expect result.exit_code == 0 and result.stdout.lines() == ["u/{moved}: moved out"] + logs
+    expect tree("out") == original and tree("h") == tree("expected")
+  })
+}

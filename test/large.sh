@@ -50,3 +50,11 @@ for visit in 0 7 $((visits / 2)); do
   "$PROGRAM" restore history u "v$visit" "restored$visit"
   diff -r "expected$visit" "restored$visit"
 done
+
+# The last visit takes with it the two generations that no other saw, and the end of a third.
+"$PROGRAM" restore history u "v$((visits - 1))" moved --move > out
+diff -r last moved
+rm "unit/$(printf %05d $((2 * visits + 3)))" "unit/$(printf %05d $((2 * visits + 2)))"
+make_visit $((visits - 2)) previous
+cp previous/power.log "unit/$(printf %05d $((2 * visits + 1)))"
+[ "$(cat history/u/logs/power.log/* | cksum)" = "$(cat unit/* | cksum)" ]

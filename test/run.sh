@@ -128,6 +128,24 @@ expect_exit 124 flock history timeout 1 "$PROGRAM" merge visits history
 expect_exit 124 flock history timeout 1 "$PROGRAM" read history u p.log
 expect_exit 0 flock --shared history timeout 20 "$PROGRAM" read history u p.log
 
+# A move waits even for a reader's lock, and makes nothing meanwhile.
+expect_exit 124 flock --shared history timeout 1 "$PROGRAM" restore history u v1 waited --move
+[ ! -e waited ]
+
+# The visit with odd names is refiled exactly, and its old unit goes with it.
+mkdir visits/right
+expect_exit 0 "$PROGRAM" restore history odd v1 visits/right/v1 --move
+[ "$(cat out)" = 'odd/v1: moved out' ]
+diff -r original visits/right/v1
+[ "$(ls -A history | xargs)" = 'late same u' ]
+expect_exit 0 "$PROGRAM" merge visits history
+expect_text out 'right/v1: merged, removed'
+
+# Moving one visit keeps the pieces that the unit really repeated, though they're linked to one.
+expect_exit 0 "$PROGRAM" restore history same v2 moved --move
+{ seq 1 9; seq 1 9; seq 1 9; } > expected
+cat history/same/logs/p.log/* | cmp - expected
+
 # A read that's stuck on its output, as in a pager, holds no lock.
 mkdir -p visits/long/v1
 seq 1 200000 > visits/long/v1/p.log
