@@ -37,6 +37,8 @@ pub fn Archive.open_to_edit(path: Path) -> Archive {
 // Like `open_to_edit`, but it fails if there's no history, and changes nothing. It has to be
 // settled before a save.
 pub fn Archive.open_unsettled(path: Path) -> Archive {
+  claim never uses files except [io.Folder.open_to_edit, io.Folder.lock]
+
   root = io.Folder.open_to_edit(path)
   lock = root.lock()
   Archive { root, lock }
@@ -177,6 +179,14 @@ pub fn Archive.save(self, unit: Str, present: read Index?, pool: Pool, layout: L
 
 // Takes a unit's tree out of the history, durably and in one step, and then deletes it.
 pub fn Archive.remove_unit(self, unit: Str) {
+  // Only this unit's tree is moved, and only to where `settle` deletes it.
+  claim before io.Folder.rename_new(_, from, to, durable, _) {
+    from == "{aside}/{to}"
+      or (from == unit and to == draft and durable and Archive.settle returned _)
+  }
+
+  claim never uses files except [io.Folder.rename_new, Archive.settle]
+
   // An older tree of this unit that was left aside would come back in its place.
   @settle()
   @root.rename_new(unit, draft)

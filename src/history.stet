@@ -16,6 +16,11 @@ pub spec fn History.extends(self, earlier: History) -> Bool {
   earlier.visits.is_prefix_of(@visits) and @pool.extends(earlier.pool)
 }
 
+// Whether it has just the visits of an earlier history that have another name, with the same bytes.
+pub spec fn History.is_without(self, earlier: History, name: Str) -> Bool {
+  @visits == earlier.visits.filter(visit => visit.name != name) and @pool.extends(earlier.pool)
+}
+
 pub data Admission { name: Text, is_new: Bool }
 
 fn History.holds(self, visit: Visit, contents: Contents) -> Bool {
@@ -58,7 +63,11 @@ pub fn History.admit(edit self, folder_name: Str, take contents: Contents) -> Ad
 }
 
 // The visit's bytes stay in the pool, but a plan only saves those that some visit has.
-pub fn History.forget(edit self, name: Str) { @visits.retain(visit => visit.name != name) }
+pub fn History.forget(edit self, name: Str) {
+  claim @is_without(old self, name)
+
+  @visits.retain(visit => visit.name != name)
+}
 
 // Whether a later visit was filed under this one's name with all that it holds, as when a copy is
 // merged before it's finished. Had they come the other way round, this one wouldn't be recorded.

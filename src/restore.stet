@@ -3,11 +3,11 @@
 import file_details
 import io
 import ./archive { Archive }
-import ./history { Contents }
+import ./history { Contents, History }
 import ./layout
 import ./problem { Problem }
 import ./report { Report, describe_logs, say }
-import ./saved
+import ./saved { Saved }
 
 fn fail_if_inside(out_path: Path, history_path: Path) {
   if io.is_within(out_path, history_path) {
@@ -19,8 +19,40 @@ fn no_such_visit(unit: Str, visit: Str) -> Problem {
   Problem { path: "{unit}/{visit}", reason: "no such visit in the history" }
 }
 
+spec fn was_made(folder: io.Folder, path: Str) -> Bool {
+  any io.Folder.make_folders(within, made, _, _) returned _ {
+    within.name == folder.name and made == path
+  }
+}
+
+spec fn was_written(folder: io.Folder, path: Str, bytes: [u8]) -> Bool {
+  any saved.write_new(within, made, written) returned _ {
+    within.name == folder.name and made == path and written == bytes
+  }
+}
+
 // Makes a new folder with these contents, durably.
 fn write_out(out_path: Path, contents: Contents) {
+  // By the time of the sync, which comes last, it has every folder and every file.
+  claim before io.Folder.sync_tree(synced, below) {
+    below == ""
+      and (any io.Folder.open_to_edit(path) returned opened {
+        identical(path, out_path) and opened.name == synced.name
+      })
+      and (every path in contents.folders { was_made(synced, path) })
+      and every path, bytes in contents.files { was_written(synced, path, bytes) }
+  }
+
+  claim before saved.write_new(_, path, bytes) {
+    contents.files.get(path) == bytes and io.Folder.sync_tree never called
+  }
+
+  claim if succeeds {
+    io.Folder.sync_tree returned _ and any file_details.make_folder(made, _, durable) returned _ {
+      identical(made, out_path) and durable
+    }
+  }
+
   file_details.make_folder(out_path, 0o777)
   out = io.Folder.open_to_edit(out_path)
   for path in contents.folders { out.make_folders(path, durable: false) }
@@ -28,7 +60,34 @@ fn write_out(out_path: Path, contents: Contents) {
   out.sync_tree()
 }
 
+// Whether OUT has been made, durably, of what the unit's tree gave for this visit.
+spec fn was_restored(unit: Str, visit: Str, out_path: Path) -> Bool {
+  any Archive.unit(_, name) returned some(present) {
+    name == unit
+      and any Saved.recover(tree, asked) returned some(recovered) {
+        identical(tree.index, present.index)
+          and asked == visit
+          and any write_out(path, written) returned _ {
+            identical(path, out_path) and identical(written, recovered)
+          }
+      }
+  }
+}
+
+// Whether `rest` is the unit's history as it was loaded, less this visit.
+spec fn is_the_rest(rest: History, unit: Str, visit: Str) -> Bool {
+  any Archive.unit(_, name) returned some(present) {
+    name == unit
+      and any Saved.load(loaded) returned earlier {
+        identical(loaded.index, present.index) and rest.is_without(earlier, visit)
+      }
+  }
+}
+
 pub fn run(history_path: Path, unit: Str, visit: Str, out_path: Path) {
+  claim if succeeds { was_restored(unit, visit, out_path) }
+  claim never uses files except [files.read, io.Folder.lock, write_out]
+
   fail_if_inside(out_path, history_path)
 
   // All of it is read and checked first, so a damaged history makes no folder.
@@ -44,6 +103,38 @@ fn surely_has(archive: Archive, unit: Str, visit: Str) -> Bool {
 }
 
 pub fn move_out(history_path: Path, unit: Str, visit: Str, out_path: Path, edit report: Report) {
+  // Nothing in the history is touched until OUT is whole, so a refusal leaves it as it was.
+  claim before Archive.settle(_) { was_restored(unit, visit, out_path) }
+  claim before Archive.save(_, _, _, _, _) { was_restored(unit, visit, out_path) }
+  claim before Archive.remove_unit(_, _) { was_restored(unit, visit, out_path) }
+
+  // Only this unit's tree is replaced, by one that gives back all of its other visits.
+  claim before Archive.save(_, name, _, pool, tree) {
+    name == unit and Archive.settle returned _ and any layout.plan(rest) returned planned {
+      identical(planned, tree)
+        and identical(rest.pool, pool)
+        and tree.keeps_every_visit(rest)
+        and is_the_rest(rest, unit, visit)
+    }
+  }
+
+  // It's only removed if it has no other visit.
+  claim before Archive.remove_unit(_, name) {
+    name == unit
+      and any Archive.unit(_, asked) returned some(present) {
+        asked == unit and every receipt in present.index.visits { receipt.name == visit }
+      }
+  }
+
+  claim never uses files except [
+    files.read,
+    Archive.open_unsettled,
+    write_out,
+    Archive.settle,
+    Archive.save,
+    Archive.remove_unit,
+  ]
+
   fail_if_inside(out_path, history_path)
 
   archive = Archive.open_unsettled(history_path)
