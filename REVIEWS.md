@@ -1,0 +1,84 @@
+# Reviews
+
+## 2027-01-09, of 6655edf
+Three bugs, none of which loses data. All were seen in the built program.
+
+**Tried, with nothing else found:** 4,300 drawn units, comparing orders of arrival, a move with
+merging the other visits alone, `read` with the tree, and `--until` plus `--after` with the whole;
+200 moves killed at random times; four moves and two merges at once; OUT reached through links and
+`..`; a piece cut short; a full standard output; names that aren't UTF-8, start with a dash or are
+4,000 bytes deep; .gz files that are empty, padded, in two parts or 350 MB unpacked; and 36,000
+identical pieces. Real power cuts, other kinds of disk and a user other than root weren't tried.
+
+### Bugs, worst first
+**1. One log's numbering puts false gaps and doubled lines into a separate log.**
+
+```sh
+mkdir -p v/u/v1/modem v/u/v1/panel v/u/v2/panel
+seq 1 4   > v/u/v1/modem/e.log.0; seq 5 8   > v/u/v1/modem/e.log
+seq 11 14 > v/u/v1/panel/e.log.1; seq 15 16 > v/u/v1/panel/e.log
+seq 11 14 > v/u/v2/panel/e.log.1; seq 15 17 > v/u/v2/panel/e.log
+loghistory merge v h; loghistory read h u panel/e.log
+```
+
+- Right: panel/e.log has 2 pieces and no gap, and reads 11 to 17. The program itself finds that
+  these are separate logs, the panel never makes a .0, and its short live file has the same place
+  beside a joined one. That's also the answer if the modem's file is named e.log.1.
+- Seen: 3 pieces and 2 gaps. One says "a visit's numbers skip here" between 14 and 15, where nothing
+  is missing, and 15 and 16 are printed twice.
+
+**2. A log of under half a megabyte takes minutes to merge, read or move a visit out of.**
+
+The input is weekly visits to a unit that keeps 999 daily files of six different lines. In visit V,
+the file of age A has `day D reading 0` to `day D reading 5`, where D is 7 × V + 998 − A.
+
+- Right: seconds. README.md gives 4 seconds for 400 visits and 900 MB, the names allow 999 files,
+  and `status` loads and checks this whole history in 0.3 seconds.
+- Seen: with 400 visits the log has 425,628 bytes, and `merge` took 137 seconds, `read` 136 and
+  `restore --move` 126. The answers had the right counts. Twice the visits take four times as long:
+  `read` took 33 seconds for 200. With 365 files it took 1.4 seconds for 130 visits and 6 for 260.
+
+**3. A visit named NAME~2 isn't recognized when it's restored and filed again.**
+
+```sh
+mkdir -p v/u/v1; seq 1 4 > v/u/v1/p.log; loghistory merge v h
+mkdir -p v/u/v1; seq 8 9 > v/u/v1/p.log; loghistory merge v h    # merged as v1~2
+loghistory restore h u v1~2 v/u/v1~2; loghistory merge v h
+```
+
+- Right: `u/v1~2: already merged, removed`, as for v1. NOTES.md says that a folder with a merged
+  visit's name is that visit if it holds nothing that the visit didn't.
+- Seen: `u/v1~2: merged as v1~2~2, removed`. The log gains a piece and a gap, and has that visit's
+  two lines twice.
+
+### For the owner to decide
+Each was tried, and README.md or NOTES.md allows it or leaves it open. Every visit's bytes are still
+kept. The first five give a wrong answer with no warning.
+1. **Names that only look rotated.** Monthly files p-2026.05.log and p-2026.06.log become one log,
+   p-2026.log, with June before May and no gap. So do 192.168.1.10.log and 192.168.1.11.log, and
+   modem/e.log with panel/e.log.1. Should such files be kept apart, or named in a warning?
+2. **Rotated files that aren't recognized.** p.log-20260504, which is logrotate's `dateext`,
+   p.log.old, P.LOG.2.GZ and p-2026.05.04.log.gz are left out of their logs, with no warning and no
+   gap, and the visit is removed. Should they be named, as files that can't be unpacked are?
+3. **Missing lines with no mark.** A rotated file that a failed copy left empty, or cut at the end
+   of a line, gets no gap. Nor does the time between two visits whose files start with the same
+   four-line banner. Should an empty rotated file, or a join on only four lines, get a warning?
+4. **A rotation during a copy.** If p.log.1 has b1 to b6 and p.log has b1 to b5, those five lines
+   are in the log twice, with no mark. It can't be told from a real repeat. Should it get a warning?
+5. **`read --after` can print nothing, though later visits brought lines.** Say that v1 has a
+   p.log.2 and a different p.log.2.gz, and v2 carries on from v1's live file. Both of v1's files go
+   after v2's newest line, and so does v1's mark. `--after v1` then prints nothing and exits 0, and
+   `--after v1 --until v2` is refused. Should files with a doubtful number move a visit's mark?
+6. **`read` can drop a real repeat.** Two live files that follow one rotated file and start with the
+   same four-line banner pass for versions, and the banner is printed once. Is that guess wanted?
+7. **A move into another history.** `restore h u v2 h2/w/v2 --move` exits 0, and h2's unit w then
+   can't be read until OUT is moved away. Someone who cleans that up by deleting it loses the only
+   copy. The ticket says that a move changes no other unit's history. Should this be refused, though
+   it means looking above OUT?
+8. **One careless copy splits a log for good.** A visit with log/p.log and, a rotation later,
+   copy/p.log makes three logs of p.log, each with "0 gaps". Should a split get a warning?
+9. **The order of arrival can double a short log.** Merge v1 with `--keep`, add notes.txt to it, and
+   merge again: a two-line p.log is there twice, with a gap. If the fuller folder comes first, it's
+   there once. Is rule 6's exception meant to cover more than the order of the two visits?
+10. **VISITS named one level too low.** `merge v/u h` merges and removes v/u/v1/log as the visit
+    "log" of a unit "v1", and exits 0. Should a merge ask for a flag before it makes a new unit?
