@@ -82,3 +82,88 @@ kept. The first five give a wrong answer with no warning.
    there once. Is rule 6's exception meant to cover more than the order of the two visits?
 10. **VISITS named one level too low.** `merge v/u h` merges and removes v/u/v1/log as the visit
     "log" of a unit "v1", and exits 0. Should a merge ask for a flag before it makes a new unit?
+
+## 2027-01-09, a second review of the same code
+Three more bugs, none of which loses data. All were seen in the built program. The three above are
+still open, and the numbers here carry on from those.
+
+**Tried, with nothing else found:** over 2,500 merges and moves with a system call made to fail, also
+with hard links and swaps refused; 718 histories that three earlier versions wrote, checked, read,
+restored and moved out of; 1,200 units with drawn odd names; a .gz cut, zeroed or flipped at each
+byte, and one of 4.4 GB unpacked; 3,000 visits, 40,000 logs and 100 million blank lines; files being
+opened for writing during a merge; closed standard streams; and limits on open files and file size.
+The order of lines was compared with what 4,900 simulated units wrote. Real power cuts, other kinds
+of disk and a user other than root still weren't tried.
+
+### Bugs, worst first
+**4. After one bad file in a visit, its old lines can end the log, and `--after` prints nothing.**
+
+```sh
+mkdir -p v/u/v1 v/u/v2
+seq 1 4 > v/u/v1/p.log.2; echo cut > v/u/v1/p.log.1.gz; seq 9 10 > v/u/v1/p.log
+seq 1 4 > v/u/v2/p.log.3; seq 5 8  > v/u/v2/p.log.2;    seq 9 12 > v/u/v2/p.log.1
+seq 13 16 > v/u/v2/p.log
+loghistory merge v h; loghistory read h u p.log --after v1
+```
+
+- Right: it prints at least 13 to 16 and v2's mark. Both visits have the file of 1 to 4. v1's live
+  file is two numbers after it, and v2's is three. So v1's is the older, as the visits' names say
+  too. README.md calls the order across a gap a guess, but all that the visits show is against this
+  one. Unlike in question 5 above, no file's number is in doubt.
+- Seen: the log reads 1 to 16, v2's mark, a gap, 9, 10 and v1's mark. `--after v1` prints no line and
+  no gap, and exits 0. `--after v2` prints 9 and 10 as new, and `--after v1 --until v2` is refused.
+  If v1 just lacks its .1 file, the order is the same and no file is named. It's also the same for a
+  live file of 101 lines whose last was lost to a power cut.
+
+**5. One file that's larger than memory crashes the merge, and no later unit is ever merged.**
+
+```sh
+for u in a b c; do mkdir -p v/$u/v1; seq 1 4 > v/$u/v1/p.log; done
+truncate -s 292G v/b/v1/lastlog
+loghistory merge v h
+```
+
+The file takes no room on the disk. Linux's own sparse lastlog has that size once a user with an id
+of 1,000,000,000 has logged in.
+
+- Right: b/v1 is named as trouble and kept, c is merged, and the exit code is 1. README.md gives that
+  for a visit with trouble, and NOTES.md says that a folder with a file that can't be read isn't
+  merged. README.md does say that a unit's history is held in memory, so b needn't be merged.
+- Seen: a is merged, and then come "The program ran out of memory", a stack trace and exit code 102,
+  which README.md doesn't have. No unit, visit or file is named. Merging again stops at the same
+  place, so c is never merged.
+
+**6. A folder with no log is merged and removed, if an earlier visit had its name.**
+
+```sh
+mkdir -p v/u/v1; seq 1 4 > v/u/v1/p.log;      loghistory merge v h
+mkdir -p v/u/v1; echo jpeg > v/u/v1/roof.jpg; loghistory merge v h
+```
+
+- Right: `u/v1 wasn't merged: it has no log in it` and exit code 1, as under any other name. NOTES.md
+  says that a folder isn't merged or removed if it has no log. This one isn't what's left of v1,
+  which had no roof.jpg.
+- Seen: `u/v1: merged as v1~2, removed` and exit code 0. The photo can be restored from v1~2.
+
+### For the owner to decide
+Each was tried, and README.md or NOTES.md allows it or leaves it open. Every visit's bytes are kept.
+
+11. **One lost line undoes every join of a log that has never rotated.** Fifty visits, where visit N
+    has lines 1 to 1000 × N, make 1 piece of 288,894 bytes. Add a visit that has `boot` in place of
+    line 50,000, and there are 51 pieces, 50 gaps and 7,428,584 bytes. `--after v48 --until v49` then
+    prints 49,000 lines, and not 1,000. README.md only says "doubled". Should a line at the same place
+    in another version count as "elsewhere" for a join? For `read`'s versions it doesn't.
+12. **One stale rotated file undoes most joins.** Say that a unit now rotates only up to .2, and an
+    old p.log.3 stays for good. Twenty visits, one rotation apart, make 78 pieces and 19 gaps, with
+    the stale file 20 times among newer lines. Without it they make 22 pieces and no gap. Should a
+    file that keeps its number while the others move be set apart?
+13. **HISTORY named one level too low.** `merge v h/u` makes h/u/u, removes the visit folders and
+    exits 0. Unit u then fails its check with "not part of the history; move it out", and someone who
+    deletes h/u/u loses the only copy. Should a HISTORY that has an index.sha256 be refused?
+14. **`status` holds the lock while its output waits.** With 4,000 visits, a loop that reads
+    `loghistory status h` from a pipe and moves the first visit waits for `status`, which waits for
+    the loop. Should `status` let go before it prints, as `read` does?
+15. **A merge drops permissions.** After `chmod 700 h/u`, the unit's next merge makes it 755 again,
+    and a visit's file of mode 600 is stored as 644. Should a history stay as private as it was?
+16. **A change of case splits a log.** POWER.LOG in one visit and power.log in the next, as two
+    computers may show one card, make two logs, each with "0 gaps". Should they be one?
