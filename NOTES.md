@@ -25,6 +25,8 @@ None.
 13. With `--move`, OUT has just what `restore` would have given without it.
 14. A move that's refused leaves the history as it was.
 15. A move changes no other unit's history.
+16. A visit's last files, when they follow a skipped number and join nothing, go where README.md's
+    rule puts them, in whatever order the visits arrive.
 
 ## Other rules
 - A file is a log if its name ends in .log, or if any visit has a numbered copy of it: NAME.2, or
@@ -49,6 +51,12 @@ None.
   file, or one that's further off.
 - The visit folders' names order two stretches that don't overlap. A stretch is kept in one part
   even across a skipped number, so a piece that nothing ties to it comes before or after all of it.
+- A visit's last files start at the first skip after which nothing is joined. Other pieces are
+  counted through any visits that join them, and across a skip only if no consecutive numbers lead
+  there. If visits disagree about a count, each visit's own files still stay in order.
+- At one count, a piece is a rotated file if any visit has it as one, and a live file that several
+  visits have goes by the last of their names. Of two visits' last files, those that start with a
+  live file go first, and otherwise the names decide. That outranks the names of other live files.
 - No gap is marked before a log's first piece or after its last.
 - Copies that differ partway, as when a power cut lost the last lines, are both kept in full.
 - A folder with a merged visit's name is that visit if it holds nothing that the visit didn't.

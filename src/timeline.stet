@@ -78,12 +78,12 @@ fn preference(all: [Generation], last: Int?, number: Int) -> (Int, Int, Int) {
   (rank, -distance_to_next, number)
 }
 
-// Adds a stretch to `placed` so that every link points forward, as far as the links allow it.
-fn place(all: [Generation], stretch: [Int], edit placed: Set<Int>) {
-  claim every number in stretch { placed.has(number) }
-  claim every number in old placed { placed.has(number) }
+// Orders a stretch so that every link points forward, as far as the links allow it.
+fn follow_links(all: [Generation], stretch: [Int]) -> List<Int> {
+  claim every number in stretch { result.has(number) }
 
-  var ready = stretch.filter(number => all[number].older.is_empty()), last: Int? = none
+  var placed = Set<Int>(), last: Int? = none
+  var ready = stretch.filter(number => all[number].older.is_empty())
   for earliest in stretch {
     while not placed.has(earliest) {
       // If nothing is ready, the links form a circle, which is cut at its earliest generation.
@@ -99,6 +99,86 @@ fn place(all: [Generation], stretch: [Int], edit placed: Set<Int>) {
       }
     }
   }
+
+  placed.keys()
+}
+
+// A visit's last files, if they follow a skipped number and join nothing. Only that visit saw them,
+// so they're the generations `first` to `last`.
+data Tail { first: Int, last: Int }
+
+// Returns the longest tail that ends with this generation.
+fn tail_ending_at(all: [Generation], last: Int) -> Tail? {
+  if not all[last].newer.is_empty() { return none }
+
+  var tail: Tail? = none, number = last
+  while all[number].members.size == 1 and all[number].older.first() is some(link) {
+    if link.distance > 1 { tail = Tail { first: number, last } }
+    number = link.to
+  }
+
+  tail
+}
+
+// Returns how many rotations each generation of a stretch comes after `start`. A skipped number may
+// stand for no file, so it's only counted where consecutive numbers don't lead.
+fn counts_from(all: [Generation], start: Int) -> Map<Int, Int> {
+  var counts = Map<Int, Int>(), pending = Deque.of([(start, 0)])
+  while pending.pop_front() is some((number, count)) {
+    if counts.has(number) { continue }
+
+    counts[number] = count
+    steps =
+      all[number].newer + all[number].older.map(link => Link { ..link, distance: -link.distance })
+    for Link { to, distance } in steps {
+      next = (Int(to), count + distance)
+      if distance.abs() == 1 { pending.push_front(next) } else { pending.push_back(next) }
+    }
+  }
+
+  counts
+}
+
+fn Generation.was_rotated(self) -> Bool { @members.any(found => found.age > 0) }
+
+// Whether a generation that's in no tail goes before the tail that starts with `first`. A live file
+// that several visits have goes by the last of them, so that the tail doesn't follow later lines.
+fn goes_before_tail(all: [Generation], counts: Map<Int, Int>, number: Int, first: Int) -> Bool {
+  if counts[number] != counts[first] { return counts[number] < counts[first] }
+
+  not all[number].was_rotated()
+    and all[number].members.all(found => found.series < all[first].members[0].series)
+}
+
+// Adds a stretch to `placed` in this order, except that each tail goes where its count says. No
+// link leads on from a tail, so the links alone would allow it anywhere up to the end.
+fn place(all: [Generation], order: [Int], edit placed: Set<Int>) {
+  claim every number in order { placed.has(number) }
+  claim every number in old placed { placed.has(number) }
+
+  var tails = order.filter_map(number => tail_ending_at(all, number))
+  if not tails.is_empty() {
+    counts = counts_from(all, order[0])
+    tails.sort_by(tail => (counts[tail.first], all[tail.first].was_rotated(), tail.first))
+
+    var rest = order.filter(number => not tails.any(tail => tail.first <= number <= tail.last))
+    for Tail { first, last } in tails {
+      // Where visits disagree about the counts, what one of them has before a file stays before it.
+      var before = Set<Int>()
+      for _, number in reverse rest {
+        if goes_before_tail(all, counts, number, first)
+            or all[number].newer.any(link => before.has(link.to)) {
+          before.add(number)
+        }
+      }
+
+      placed.extend(before.keys().reversed())
+      for number in first..=last { placed.add(number) }
+      rest.retain(number => not before.has(number))
+    }
+  }
+
+  placed.extend(order)
 }
 
 // Returns the generations' numbers, oldest first.
@@ -109,7 +189,7 @@ fn put_in_order(all: [Generation]) -> List<Int> {
   }
 
   var placed = Set<Int>()
-  for stretch in stretches(all) { place(all, stretch, edit placed) }
+  for stretch in stretches(all) { place(all, follow_links(all, stretch), edit placed) }
   placed.keys()
 }
 

@@ -42,6 +42,21 @@ test "a skipped number may be a file that's missing, or one that never was" {
   expect history([[a, b], [a, "-", b, c]]) == [a, b, c]
 }
 
+test "last files after a skip stay together, where the first one's number puts them" {
+  expect history([[a, "-", "x\n", "-", "y\n"], [a, b], [b, c, d]])
+    == [a, b, "unjoined", "x\n", "file_missing", "y\n", "unjoined", c, d]
+  expect history([[a, "-", "-", "x\n"], [a, "-", "y\n"]])
+    == [a, "file_missing", "y\n", "unjoined", "x\n"]
+}
+
+test "at the same count they go before a rotated file, and otherwise by the visits' names" {
+  skips: List<Text> = [a, "-", "x\n"]
+  expect history([[a, b, c, d], skips]) == [a, b, "unjoined", "x\n", "unjoined", c, d]
+  expect history([[a, b, c], skips]) == [a, b, c, "unjoined", "x\n"]
+  expect history([skips, [a, b, c]]) == [a, b, "unjoined", "x\n", "unjoined", c]
+  expect history([[a, b, c], skips, [a, b, c]]) == [a, b, "unjoined", "x\n", "unjoined", c]
+}
+
 // The power failed after `a` had been renamed, and before the other two were.
 test "short files aren't matched by their distance across a skipped number" {
   (full, live, later) = ("no sun\n".repeat(5), "no sun\n".repeat(2), "no sun\n".repeat(3))
