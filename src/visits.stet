@@ -69,6 +69,10 @@ pub fn fail_if_being_written(visit: io.Folder, path: Str) {
 }
 
 pub fn read(visit: io.Folder, listing: Listing) -> Contents {
+  // Whatever the folder holds by now, no more than README.md's limit is taken into memory.
+  claim before io.Folder.read(_, _, max_bytes) { max_bytes <= 4_000_000_000 }
+  claim if succeeds { result.files.values().sum(bytes => bytes.size) <= 4_000_000_000 }
+
   var contents = Contents { folders: listing.folders }
   for path in listing.files {
     fail_if_being_written(visit, path)
