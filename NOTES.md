@@ -64,6 +64,8 @@ None.
   such visits sort in the order that they arrived, unless a move has freed an earlier name.
 - A folder isn't merged or removed if it has no log, or a file that can't be read or is open for
   writing. Linux only reveals that last for a user's own files on a local disk, or to root.
+- A visit's size counts packed files as they are, and a hard link under each of its names. A folder
+  that's too large stays, even if it's a copy of a visit that's in the history.
 - A folder with an index.sha256 is taken for a history. Nothing in it is merged or removed, nor is a
   visit folder that has it inside.
 - A visit with a link, a pipe, a device or another disk mounted in it has its files merged, and is

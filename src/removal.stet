@@ -52,7 +52,10 @@ pub fn remove_visit(unit: io.Folder, name: Str, history: Saved, recorded_as: Str
   }
 
   for path, _ in found.files {
-    if recovered.files.get(path) != visit.read(path) { fail changed(visit, path) }
+    if recovered.files.get(path) != visit.read(path, visits.max_visit_bytes) {
+      fail changed(visit, path)
+    }
+
     visits.fail_if_being_written(visit, path)
     visit.remove(path, durable: false)
   }

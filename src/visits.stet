@@ -5,6 +5,9 @@ import ./names
 import ./problem { Problem }
 import ./saved
 
+// The most that a visit's files may add up to, since they're held in memory.
+pub const max_visit_bytes = 4_000_000_000
+
 // The paths below a visit folder. `others` are links, pipes and devices.
 pub data Listing { folders: Set<Text> = Set(), files: List<Text> = [], others: List<Text> = [] }
 
@@ -25,10 +28,25 @@ pub fn loose_log(unit: io.Folder) -> Text? {
   files.first_where(name => naming.slot(name) is not none)
 }
 
-// Fails if the folder has a history in it, whose pieces would pass for logs.
+fn fail_if_too_large(visit: io.Folder, entries: [io.Entry]) {
+  files = entries.filter(entry => entry.stat.kind is :file)
+  largest = files.max_by(file => file.stat.size) else return
+
+  // Two sparse files can add up to more than an Int holds.
+  if files.sum(file => i128(file.stat.size)) > max_visit_bytes {
+    limit = max_visit_bytes.with_commas()
+    fail Problem {
+      path: visit.name_of(largest.name),
+      reason: "the largest file of a visit that's too large, at over {limit} bytes",
+    }
+  }
+}
+
+// Fails if the folder is too large, or has a history in it, whose pieces would pass for logs.
 pub fn list(visit: io.Folder) -> Listing {
   var listing = Listing {}
-  for entry in visit.walk(enter: _ => true) {
+  entries = visit.walk(enter: _ => true)
+  for entry in entries {
     if saved.is_seal(entry.name) {
       fail Problem {
         path: visit.name_of(entry.name),
@@ -43,6 +61,7 @@ pub fn list(visit: io.Folder) -> Listing {
     }
   }
 
+  fail_if_too_large(visit, entries)
   listing
 }
 
@@ -71,12 +90,16 @@ pub fn fail_if_being_written(visit: io.Folder, path: Str) {
 pub fn read(visit: io.Folder, listing: Listing) -> Contents {
   // Whatever the folder holds by now, no more than README.md's limit is taken into memory.
   claim before io.Folder.read(_, _, max_bytes) { max_bytes <= 4_000_000_000 }
-  claim if succeeds { result.files.values().sum(bytes => bytes.size) <= 4_000_000_000 }
+  claim if succeeds {
+    result.files.values().sum(bytes => bytes.size) <= 4_000_000_000
+  }
 
-  var contents = Contents { folders: listing.folders }
+  var contents = Contents { folders: listing.folders }, room = max_visit_bytes
   for path in listing.files {
     fail_if_being_written(visit, path)
-    contents.files[path] = visit.read(path)
+    bytes = visit.read(path, max_bytes: room)
+    room -= bytes.size
+    contents.files[path] = bytes
   }
 
   contents
