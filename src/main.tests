@@ -131,6 +131,28 @@ test "a history isn't taken for visits when the command names a unit in it, or i
   })
 }
 
+fn inside_a_history(path: Str) -> CommandResult {
+  trouble(2, "\"{path}\": part of a history, and not a folder of units")
+}
+
+test "a unit's history isn't taken for HISTORY" with scenarios {
+  on_machine(() => {
+    write_file("in/x/v1/p.log", "1\n2\n3\n4\n")
+    expect run_command("merge in h").exit_code == 0
+
+    write_file("in/x/v1/p.log", "8\n9\n")
+    expect run_command("merge in h/x") == inside_a_history("h/x")
+    expect run_command("merge in h") == CommandResult {
+      stdout: """
+        x/v1: merged as v1~2, removed
+        x: p.log has 2 pieces, 12 bytes and 1 gap
+          logs/p.log/000002.gap: {Gap.unjoined.reason}
+
+        """,
+    }
+  })
+}
+
 // The folders on the way to any file below `top`, with `top` itself.
 fn folders_from(top: Str) -> List<Text> {
   var folders = Set<Text>()
