@@ -123,6 +123,16 @@ test "two commands at once act as if one ran after the other" with scenarios {
   with_two_visits_waiting(() => check_concurrent(first, second))
 }
 
+test "a HISTORY that another merge is making a unit's history of gets one or the other, not both"
+    with scenarios {
+  set_time_limit(300s)
+  scenarios.run(main.main, autostart: false, () => {
+    write_file("in/u/v1/p.log", a)
+    write_file("other/w/v1/p.log", b)
+    check_concurrent("merge other h/u", "merge in h")
+  })
+}
+
 // The unit u has all three visits, and w has one, which is its only one.
 fn with_two_units_merged(scene: fn()) {
   with_two_visits_waiting(() => {

@@ -184,6 +184,48 @@ test "whichever folder is named as the visits, a history in it or around it is l
   })
 }
 
+// Everything below the working folder, with the bytes of each file.
+fn whole_disk() -> List<(Text, List<u8>?)> {
+  paths = main_host().run_function(() => io.walk(".", enter: _ => true).map(entry => entry.name))
+  paths.map(path => (path, read_file_bytes(path)))
+}
+
+test "however HISTORY leads into a unit's history, the merge is refused and changes nothing"
+    with scenarios {
+  on_machine(() => {
+    add_visit("v1", [a])
+    write_file("in/u/v1/etc/conf", "id=7")
+    expect run_command("merge in h").exit_code == 0
+    add_visit("v2", [a, b])
+
+    part = each(folders_from("h")[1..] + files_below("h"))
+    main_host().run_function(() => file_details.make_symlink(system.any_path(part), "link"))
+    before = whole_disk()
+    for start in [part, "/here/{part}", "./in/../{part}", "link"] {
+      for end in ["", "/", "/new", "/new/.", "//new/./deeper/"] {
+        result = run_command("merge in {start}{end}")
+        expect result.exit_code == 2 and result.stdout == ""
+        expect result.stderr.ends_with(": part of a history, and not a folder of units\n")
+      }
+    }
+
+    expect run_command("merge in {part} --keep") == inside_a_history(part)
+    expect run_command("merge h {part}") == inside_a_history(part)
+    expect whole_disk() == before
+  })
+}
+
+test "a HISTORY that's only beside a unit's history, or is named by way of one, is used"
+    with scenarios {
+  on_machine(() => {
+    add_visit("v1", [a])
+    expect run_command("merge in h --keep").exit_code == 0
+    history = each("h/u/..", "h/u/logs/../../../new", "h/u2/deeper", "/here/new/deeper/")
+    expect run_command("merge in {history}").exit_code == 0
+    expect run_command("restore {history} u v1 out") == CommandResult {}
+  })
+}
+
 test "a visit is restored as it was, though its files have grown since" with scenarios {
   on_machine(() => {
     add_visit("v1", [a, "b 0\nb"])
