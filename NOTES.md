@@ -15,7 +15,7 @@ None.
    The one exception is the order of two different visits that were filed under one name.
 7. A rotated file's lines are in its log, or the file is named as one that can't be unpacked.
 8. Nothing is read outside the folders on the command line, except that a merge looks for
-   index.sha256 above VISITS.
+   index.sha256 above VISITS and HISTORY.
 9. For any visit with a mark, `read --until` and then `read --after` print exactly the whole text,
    and `--until` has every whole line that the visit had of that log.
 10. `read` leaves out no line of a piece, unless the version before it has that line at the same
@@ -27,6 +27,7 @@ None.
 15. A move changes no other unit's history.
 16. A visit's last files, when they follow a skipped number and join nothing, go where README.md's
     rule puts them, in whatever order the visits arrive.
+17. A merge never puts a history inside a unit's history.
 
 ## Other rules
 - A file is a log if its name ends in .log, or if any visit has a numbered copy of it: NAME.2, or
@@ -67,7 +68,9 @@ None.
 - A visit's size counts packed files as they are, and a hard link under each of its names. A folder
   that's too large stays, even if it's a copy of a visit that's in the history.
 - A folder with an index.sha256 is taken for a history. Nothing in it is merged or removed, nor is a
-  visit folder that has it inside.
+  visit folder that has it inside. No HISTORY may be in it or below it.
+- A HISTORY that can't be a folder, such as a link to a file or to nothing, is refused for that,
+  wherever the link leads.
 - A visit with a link, a pipe, a device or another disk mounted in it has its files merged, and is
   kept. Links are never followed, so a unit or a visit that's itself a link is passed over.
 - If a removal stops partway, what's left stays until the next merge. All that went can be restored.

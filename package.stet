@@ -3,8 +3,9 @@ stet 55 sha384:26ddffcae810c9e652173bd82c143449b901fbec22662ef3d37be99e9c436ea6b
 // All that this program may access. If its code needs more, stet check says what to add.
 limits src/main.stet
   may edit args
-  // A merge looks in the folders above VISITS, to see that it isn't part of a history. The
-  // claims at the end of src/main.stet rule out every other use of this.
+  // A merge looks in the folders above VISITS and HISTORY, to see that neither is part of a unit's
+  // history. The claims at the end of src/main.stet rule out every other use of this.
   may read anything
   only src/saved may use file_details.find_upward
   only src/merge may use src/saved.is_in_a_history
+  only src/merge may use src/saved.would_be_in_a_history

@@ -6,6 +6,7 @@ import ./merge
 import ./reading
 import ./report { Report }
 import ./restore
+import ./saved
 import ./status
 
 // Merges copies of rotating log folders into one history for each unit.
@@ -36,8 +37,7 @@ ReadOptions is cli.Cli { after as "--after VISIT", until as "--until VISIT" }
 
 fn run(command: Command, edit report: Report) {
   match command {
-    :merge(visits, history, options) =>
-      merge.run(visits.path(), history.path(), options.keep, edit report)
+    :merge(visits, history, options) => merge.run(visits.path(), history, options.keep, edit report)
     :status(history) => status.run(history.path(), edit report)
     :read(history, unit, log, ReadOptions { after, until }) =>
       reading.run(history.path(), unit, log, reading.Range { after, until })
@@ -73,10 +73,13 @@ claim before io.make_folders(path) { is_on_the_command_line(path) }
 claim before file_details.make_folder(path) { is_on_the_command_line(path) }
 claim before io.is_within(a, b) { is_on_the_command_line(a) and is_on_the_command_line(b) }
 
-// The one search outside them is a merge's, for index.sha256 above VISITS.
+// The one search outside them is a merge's, for index.sha256 above VISITS and HISTORY.
 claim before file_details.find_upward(origin, names) {
   names.size == 1 and names[0] == "index.sha256" and any cli.read<Command> returned command {
-    command is :merge(visits, _, _) and identical(origin, visits.path())
+    command is :merge(visits, history, _)
+      and (identical(origin, visits.path()) or any saved.folders_on_the_way(path) returned folders {
+        identical(path, history.setting()) and any folder in folders { identical(origin, folder) }
+      })
   }
 }
 

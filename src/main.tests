@@ -205,7 +205,16 @@ test "however HISTORY leads into a unit's history, the merge is refused and chan
       for end in ["", "/", "/new", "/new/.", "//new/./deeper/"] {
         result = run_command("merge in {start}{end}")
         expect result.exit_code == 2 and result.stdout == ""
-        expect result.stderr.ends_with(": part of a history, and not a folder of units\n")
+
+        // A link is only followed to a folder, and no HISTORY can be made at any other.
+        is_dead_end = start == "link" and read_file(part) is not none
+        expect result.stderr.ends_with(
+          if is_dead_end {
+            ": it isn't a folder\n"
+          } else {
+            ": part of a history, and not a folder of units\n"
+          }
+        )
       }
     }
 

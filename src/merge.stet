@@ -1,4 +1,5 @@
 // The merge command. Trouble with one visit or unit is reported, and the others go ahead.
+import cli
 import io
 import ./archive { Archive }
 import ./history { Admission, History }
@@ -121,7 +122,16 @@ fn merge_unit(archive: Archive, unit: Str, folder: io.Folder, keep: Bool, edit r
   describe_logs(unit, planned.index)
 }
 
-pub fn run(visits_path: Path, history_path: Path, keep: Bool, edit report: Report) {
+fn fail_if_in_a_history(history: cli.File) {
+  if saved.would_be_in_a_history(history.setting()) {
+    fail Problem {
+      path: history.path().display(),
+      reason: "part of a history, and not a folder of units",
+    }
+  }
+}
+
+pub fn run(visits_path: Path, history: cli.File, keep: Bool, edit report: Report) {
   claim if keep { removal.remove_visit never called }
   claim never uses Archive.save except [merge_unit]
   claim never uses removal.remove_visit except [merge_unit]
@@ -135,6 +145,8 @@ pub fn run(visits_path: Path, history_path: Path, keep: Bool, edit report: Repor
     removal.remove_visit,
   ]
 
+  fail_if_in_a_history(history)
+  history_path = history.path()
   if io.is_within(history_path, visits_path) or io.is_within(visits_path, history_path) {
     fail Problem {
       path: history_path.display(),
@@ -154,6 +166,10 @@ pub fn run(visits_path: Path, history_path: Path, keep: Bool, edit report: Repor
   // A run that merges into another history mustn't take half of a visit.
   _lock = top.lock(shared: keep)
   archive = Archive.open_to_edit(history_path)
+
+  // Another merge may have put a unit's history there since the first look.
+  fail_if_in_a_history(history)
+
   for unit in visits.folder_names(top) {
     merge_unit(archive, unit, top.subfolder(unit), keep, edit report) catch e {
       report.trouble("{unit} wasn't merged: {e}")

@@ -2,6 +2,7 @@
 import file_details
 import io
 import json
+import system { Setting }
 import ./history { Contents, History, Visit }
 import ./index { Index, Receipt, Source, checksum }
 import ./layout { Layout }
@@ -34,6 +35,29 @@ pub fn is_in_a_history(folder: Path) -> Bool {
   }
 
   found is not none
+}
+
+// Returns ".", "./a" and "./a/b" for a/b.
+pub fn folders_on_the_way(path: Setting) -> List<Path> {
+  var folder: Setting = if path.starts_with("/") { "/" } else { "." }
+  var folders: List<Path> = ["{folder}"]
+  for name in path.split_settings("/") {
+    folder = folder.join_path(name)
+    folders.push("{folder}")
+  }
+
+  folders
+}
+
+// Like `is_in_a_history`, for a folder that may have to be made first.
+pub fn would_be_in_a_history(path: Setting) -> Bool {
+  for _, folder in reverse folders_on_the_way(path) {
+    return is_in_a_history(folder) catch io.Error { reason: :missing | :not_folder, .. } {
+      continue
+    }
+  }
+
+  false
 }
 
 pub fn Saved.open(take folder: io.Folder) -> Saved {

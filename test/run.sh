@@ -121,6 +121,16 @@ rm visits/u/v4/link visits/u/v4/pipe.log
 expect_exit 0 "$PROGRAM" merge visits history
 expect_text out 'u/v4: already merged, removed'
 
+# No history is put inside a unit's, however it's named.
+ln -s history/u/logs shortcut
+find history visits | sort > before
+for inside in history/u history/u/new/. "$PWD/history/u/new/deeper" shortcut/new; do
+  expect_exit 2 "$PROGRAM" merge visits "$inside"
+  expect_text err 'part of a history'
+done
+(cd history/u/logs && expect_exit 2 "$PROGRAM" merge ../../../visits new && rm out err)
+find history visits | sort | cmp - before
+
 # A backup that holds the history's lock keeps a merge waiting.
 expect_exit 124 flock history timeout 1 "$PROGRAM" merge visits history
 
