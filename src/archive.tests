@@ -99,3 +99,17 @@ test "an older tree that was left aside doesn't come back when its unit is remov
   archive.remove_unit("u")
   expect io.list_names("h") == []
 }
+
+// On a disk with no swaps, a power cut can leave the tree aside, and h/u then passes for a free
+// name.
+test "a tree that was left aside isn't deleted for some other folder that took its name" {
+  add_visit("v1", first())
+  io.make_folders("h/{aside}")
+  io.rename("h/u", "h/{aside}/u")
+  Fs.write_file("h/u/w/index.json", "another history's")
+  expect Archive.open_to_edit("h") fails io.Error { reason: :exists, .. }
+
+  io.rename("h/u", "elsewhere")
+  _ = Archive.open_to_edit("h")
+  expect recover("v1") == first()
+}

@@ -129,7 +129,8 @@ test "a HISTORY that another merge is making a unit's history of gets one or the
   scenarios.run(main.main, autostart: false, () => {
     write_file("in/u/v1/p.log", a)
     write_file("other/w/v1/p.log", b)
-    check_concurrent("merge other h/u", "merge in h")
+    (first, second) = each(("merge other h/u", "merge in h"), ("merge in h", "merge other h/u"))
+    check_concurrent(first, second)
   })
 }
 
