@@ -71,7 +71,8 @@ pub fn Archive.unit_names(self) -> List<Text> {
 }
 
 spec fn is_in_place(unit: Str) -> Bool {
-  io.Folder.exists(path: unit) returned true or io.Folder.rename_new(to: unit) returned _
+  (any io.Folder.exists(_, path) returned true { path == "{unit}/index.sha256" })
+    or io.Folder.rename_new(to: unit) returned _
 }
 
 // Cleans up after a save, whether or not it finished. Every unit's tree is then in place, durably.
@@ -155,6 +156,12 @@ pub fn Archive.save(self, unit: Str, present: read Index?, pool: Pool, layout: L
       and identical(bytes, pool)
       and identical(written, layout)
       and after write_draft returned _ { Archive.settle never called }
+  }
+
+  // Nothing is moved out of the way of a unit's first tree, since nobody has loaded it.
+  claim before io.Folder.swap(_, _, _, _) { present is not none }
+  claim before io.Folder.rename_new(_, from, to, _, _) {
+    present is not none or from == draft or from == "{aside}/{to}"
   }
 
   claim if succeeds {
