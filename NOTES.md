@@ -69,6 +69,9 @@ None.
   that's too large stays, even if it's a copy of a visit that's in the history.
 - A folder with an index.sha256 is taken for a history. Nothing in it is merged or removed, nor is a
   visit folder that has it inside. No HISTORY may be in it or below it.
+- A folder that takes the place where a unit's tree is about to go is never deleted. If that was the
+  unit's first tree, the unit isn't merged. If a power cut left its tree aside, every merge and move
+  fails until that folder is moved away.
 - A HISTORY that can't be a folder, such as a link to a file or to nothing, is refused for that,
   wherever the link leads.
 - A visit with a link, a pipe, a device or another disk mounted in it has its files merged, and is

@@ -5,7 +5,7 @@ import ./index { Index }
 import ./layout { Layout }
 import ./names
 import ./pool { Pool }
-import ./saved { Saved, write_draft }
+import ./saved { Saved, seal_name, write_draft }
 import ./visits
 
 // The tree that's being written, or one that has just been replaced or removed.
@@ -104,8 +104,9 @@ pub fn Archive.settle(self) {
     io.Folder.remove_tree,
   ]
 
+  // If some other folder has taken a tree's name, this fails, and both stay.
   for unit in @names_set_aside() {
-    if not @root.exists(unit) { @root.rename_new("{aside}/{unit}", unit) }
+    if not @root.exists("{unit}/{seal_name}") { @root.rename_new("{aside}/{unit}", unit) }
   }
 
   // A run that was killed may not have synced its swap, and the old tree has to outlast that.
@@ -115,7 +116,7 @@ pub fn Archive.settle(self) {
   }
 }
 
-fn Archive.put_in_place(self, unit: Str) {
+fn Archive.put_in_place(self, unit: Str, has_old_tree: Bool) {
   // The old tree only moves to where `settle` looks for it, and the draft takes its name.
   claim before io.Folder.swap(_, from, to, durable) { from == draft and to == unit and durable }
   claim before io.Folder.rename_new(_, from, to, durable, _) {
@@ -126,14 +127,9 @@ fn Archive.put_in_place(self, unit: Str) {
     io.Folder.swap returned true or io.Folder.rename_new(from: draft) returned _
   }
 
-  claim never uses files except [
-    files.read,
-    io.Folder.swap,
-    io.Folder.make_folders,
-    io.Folder.rename_new,
-  ]
+  claim never uses files except [io.Folder.swap, io.Folder.make_folders, io.Folder.rename_new]
 
-  if @root.exists(unit) {
+  if has_old_tree {
     if @root.swap(draft, unit) { return }
     @root.make_folders(aside)
     @root.rename_new(unit, "{aside}/{unit}")
@@ -149,7 +145,7 @@ pub fn Archive.save(self, unit: Str, present: read Index?, pool: Pool, layout: L
     path == draft and (io.Folder.exists(path: draft) returned false or Archive.settle returned _)
   }
 
-  claim before Archive.put_in_place(_, name) {
+  claim before Archive.put_in_place(_, name, _) {
     name == unit
       and last write_draft(root, _, _, _, bytes, written) returned _
       and root.name == @root.name
@@ -175,7 +171,7 @@ pub fn Archive.save(self, unit: Str, present: read Index?, pool: Pool, layout: L
 
   {
     write_draft(@root, draft, unit, present, pool, layout)
-    @put_in_place(unit)
+    @put_in_place(unit, has_old_tree: present is not none)
   } catch e {
     @settle()
     fail e

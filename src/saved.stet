@@ -10,7 +10,7 @@ import ./pool { Pool, Span }
 import ./problem { Problem }
 
 const index_name = "index.json"
-const seal_name = "index.sha256"
+pub const seal_name = "index.sha256"
 
 pub type Saved { folder: io.Folder, pub readonly index: Index }
 
