@@ -283,3 +283,23 @@ test "a live file after a damaged or missing one doesn't hide a later visit's li
       """
   })
 }
+
+test "another log's .0 puts no gap in a log" with scenarios {
+  files: List<(Text, Text)> = [
+    ("u/v1/modem/e.log.0", seq(1, 4)),
+    ("u/v1/modem/e.log", seq(5, 8)),
+    ("u/v1/panel/e.log.1", seq(11, 14)),
+    ("u/v1/panel/e.log", seq(15, 16)),
+    ("u/v2/panel/e.log.1", seq(11, 14)),
+    ("u/v2/panel/e.log", seq(15, 17)),
+  ]
+
+  after_merging(files, () => {
+    expect_text("read h u panel/e.log", [seq(11, 16), mark("v1"), "17\n", mark("v2")])
+    expect_text("status h", [
+      "u/v1: 4 files\nu/v2: 2 files\n",
+      "u: modem/e.log has 2 pieces, 16 bytes and 0 gaps\n",
+      "u: panel/e.log has 2 pieces, 21 bytes and 0 gaps\n",
+    ])
+  })
+}
