@@ -369,3 +369,39 @@ test "each dated file is a log of its own" {
     ("logs/p-2026.05.05.log/000001.log", b),
   ])
 }
+
+type Number = Int where 0 <= it <= 2
+
+// Each visit has a file of each log under some numbers, or under none if it's live.
+test "a log that's told apart has the history that it would have alone" (
+  drawn: List<(Map<Number?, Wording>, Map<Number?, Wording>)>,
+) {
+  // Twins that differ show that the logs are separate, and say nothing of how they're numbered.
+  var alone: List<(Text, Contents)> = [("a", folder_with([("e.log.9", a)]))]
+  var together: List<(Text, Contents)> = [
+    ("a", folder_with([("panel/e.log.9", a), ("modem/e.log.9", b)])),
+  ]
+
+  for visit, (panel, modem) in drawn {
+    var own = Contents {}, both = Contents {}
+    for number, wording in panel {
+      own.files[e_log(number)] = copy wording.text.bytes
+      both.files["log/panel/{e_log(number)}"] = copy wording.text.bytes
+    }
+
+    for number, wording in modem {
+      both.files["log/modem/{e_log(number)}"] = copy wording.text.bytes
+    }
+
+    alone.push(("v{visit}", own))
+    together.push(("v{visit}", both))
+  }
+
+  var panel_log = logs_of(each(together, together.reversed()))
+  panel_log.retain((path, _) => path.starts_with("logs/panel/"))
+  expect panel_log.values() == logs_of(alone).values()
+}
+
+fn e_log(number: Number?) -> Text {
+  if number is some(digit) { "e.log.{digit}" } else { "e.log" }
+}
