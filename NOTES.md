@@ -32,8 +32,8 @@ None.
 ## Other rules
 - A file is a log if its name ends in .log, or if any visit has a numbered copy of it: NAME.2, or
   NAME.2.log, .txt or .csv, each with or without .gz, .xz, .bz2 or .zst. A number has up to three
-  digits, and a higher one is older. If the unit has both NAME and NAME.0, then NAME.0 is the first
-  rotated file.
+  digits, and a higher one is older. If a log's own files include both NAME and NAME.0, then NAME.0
+  is its first rotated file.
 - A number that ends a date, which is four digits, two and two with dots between, isn't a
   rotation's, whatever comes before the date. So p-2026.05.04.log is a log of its own.
 - A log's folder inside the visit isn't part of its name, unless some visit shows separate logs of

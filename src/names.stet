@@ -86,17 +86,30 @@ fn distinct_tails(folders: Set<Text>) -> Set<Text> {
   }
 }
 
+// Whether some files include a NAME and a NAME.0.
+type Numbering { has_live_name: Bool = false, has_zero: Bool = false }
+
+fn Numbering.add(edit self, other: Numbering) {
+  if other.has_live_name { @has_live_name = true }
+  if other.has_zero { @has_zero = true }
+}
+
 // What the visits show about the files that have one stem. If a visit shows that they're separate
 // logs, `folder_tails` has the ends of the folders that tell those apart.
 type Usage {
-  has_live_name: Bool = false,
   has_number: Bool = false,
-  has_zero: Bool = false,
   folder_tails: Set<Text> = Set(),
+  by_folder: Map<Text, Numbering> = Map(),
+  by_tail: Map<Text, Numbering> = Map(),  // the same, taken together for each log
+}
+
+fn Usage.add(edit self, folder: Str, numbering: Numbering) {
+  @by_folder.get_or_insert(folder, Numbering {}).add(numbering)
+  @by_tail.get_or_insert(longest_tail(folder, @folder_tails), Numbering {}).add(numbering)
 }
 
 // How one unit names its logs. One name doesn't tell: `messages` only turns out to be a log when a
-// visit has messages.1, and that is two rotations old if the unit also makes a messages.0.
+// visit has messages.1, and that is two rotations old if that log also has a messages.0.
 pub type Naming { usages: Map<Text, Usage> = Map() }
 
 pub fn Naming.new() -> Naming { Naming {} }
@@ -106,14 +119,23 @@ pub fn Naming.learn(edit self, paths: [Text]) {
   for path in paths {
     name = Name.of(path)
     edit usage = @usages.get_or_insert(name.stem, Usage {})
-    if name.number is none { usage.has_live_name = true } else { usage.has_number = true }
-    if name.number == 0 { usage.has_zero = true }
+    if name.number is not none { usage.has_number = true }
+    usage.add(name.folder, Numbering {
+      has_live_name: name.number is none,
+      has_zero: name.number == 0,
+    })
   }
 }
 
 // Takes it that the files of a learned stem are a separate log in each of one visit's `folders`.
 pub fn Naming.tell_apart(edit self, stem: Str, folders: Set<Text>) {
-  @usages[stem].folder_tails.add_all(distinct_tails(folders))
+  edit usage = @usages[stem]
+  tails = distinct_tails(folders)
+  if usage.folder_tails.has_all(tails) { return }
+
+  usage.folder_tails.add_all(tails)
+  usage.by_tail.clear()
+  for folder, numbering in copy usage.by_folder { usage.add(folder, numbering) }
 }
 
 // Returns none for a file that isn't a log.
@@ -124,9 +146,11 @@ pub fn Naming.slot(self, path: Str) -> Slot? {
 
   // One technician copies the log folder and another what's in it. So a log's name only has as
   // much of the folder as is needed to tell two logs apart.
-  log = longest_tail(name.folder, usage.folder_tails) + name.stem
+  tail = longest_tail(name.folder, usage.folder_tails)
+  log = tail + name.stem
   number = name.number else return Slot { log, age: 0 }
-  age = if usage.has_zero and usage.has_live_name { number + 1 } else { number }
+  starts_at_zero = usage.by_tail.get(tail) is some(own) and own.has_zero and own.has_live_name
+  age = if starts_at_zero { number + 1 } else { number }
   Slot { log, age, packing: name.packing }
 }
 
