@@ -283,6 +283,29 @@ test "a folder that's copied in again is known, and a reused name gets a number"
   })
 }
 
+test "a visit with a number in its name is known when it's restored and filed again"
+    with scenarios {
+  on_machine(() => {
+    for text in ["1\n2\n3\n4\n", "8\n9\n"] {
+      add_visit("v1", [text])
+      expect run_command("merge in h").exit_code == 0
+    }
+
+    before = whole_disk()
+    expect run_command("restore h u v1~2 in/u/v1~2") == CommandResult {}
+    expect run_command("merge in h") == CommandResult {
+      stdout: """
+        u/v1~2: already merged, removed
+        u: p.log has 2 pieces, 12 bytes and 1 gap
+          logs/p.log/000002.gap: {Gap.unjoined.reason}
+
+        """,
+    }
+
+    expect whole_disk() == before
+  })
+}
+
 test "--keep leaves the folders, and a later merge removes them" with scenarios {
   on_machine(() => {
     add_visit("v1", [a, b])
