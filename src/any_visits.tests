@@ -1,6 +1,9 @@
 // Takes drawn visits, with files of every kind of name, through the real main.
 import gzip
+import io
+import json
 import server/scenarios { main_host, read_file, read_file_bytes, run_command, write_file }
+import ./index { Index }
 import ./main
 import ./samples { files_below, lines }
 
@@ -195,5 +198,51 @@ test "a move leaves the history that the other visits would have made alone" (
     result = run_command("restore h u {moved} out --move")
     expect result.exit_code == 0 and result.stdout.lines() == ["u/{moved}: moved out"] + logs
     expect tree("out") == original and tree("h") == tree("expected")
+  })
+}
+
+// Names that take a number when they're used again, that look as if they had, and that `status`
+// doesn't show as they are.
+table FiledName | folder: Str {
+  plain         | "v"
+  second        | "v~2"
+  third         | "v~3"
+  with_bell     | "v\u{7}"
+  as_shown      | "v\u{FFFD}"
+}
+
+test "a visit that's restored under its name in status, whole or in part, is already merged" (
+  visits: Few<(FiledName, Few<DrawnFile>)>,
+  lost: DrawnPath,
+) with scenarios {
+  set_time_limit(120s)
+  scenarios.run(main.main, autostart: false, () => {
+    main_host().edit_disk((edit disk) => disk.supports_links = false)
+    for number, (filed, files) in visits {
+      copy_in("in/u/{filed.folder}", files)
+      write_file("in/u/{filed.folder}/number", "{number}")
+      expect run_command("merge in h").exit_code == 0
+
+      // The name comes again with only a photo, which makes a visit that has no log.
+      write_file("in/u/{filed.folder}/roof.jpg", "{number}")
+      expect run_command("merge in h").exit_code == 0
+    }
+
+    text = read_file("h/u/index.json") else return
+    names = json.decode_saved<Index>(text).visits.map(visit => visit.name)
+    before = tree("h")
+    for name in names {
+      shown = name.replace("\u{7}", "\u{FFFD}")
+      for folder in Set.of([name, shown]) {
+        expect run_command("restore h u {name} in/u/{folder}").exit_code == 0
+        main_host()
+          .run_function(() => io.Folder.open_to_edit("in/u").remove("{folder}/{lost.name}"))
+
+        result = run_command("merge in h")
+        expect result.exit_code == 0
+          and result.stdout.starts_with("u/{shown}: already merged, removed\n")
+        expect files_below("in") == [] and tree("h") == before
+      }
+    }
   })
 }
