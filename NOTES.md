@@ -12,7 +12,8 @@ None.
 4. Pieces with too little overlap to prove a join stay separate.
 5. Wherever something may be missing between two pieces, a gap is marked.
 6. Neither the unit's clock nor the order in which visits reach the office changes a log's history.
-   The one exception is the order of two different visits that were filed under one name.
+   The one exception is the order of two different visits that were filed under one name. A visit
+   and a folder that has its name, such as v1~2, count as filed under one.
 7. A rotated file's lines are in its log, or the file is named as one that can't be unpacked.
 8. Nothing is read outside the folders on the command line, except that a merge looks for
    index.sha256 above VISITS and HISTORY.
@@ -28,6 +29,7 @@ None.
 16. A visit's last files, when they follow a skipped number and join nothing, go where README.md's
     rule puts them, in whatever order the visits arrive.
 17. A merge never puts a history inside a unit's history.
+18. Restoring a visit under its own name and merging it again adds no visit or line.
 
 ## Other rules
 - A file is a log if its name ends in .log, or if any visit has a numbered copy of it: NAME.2, or
@@ -60,9 +62,10 @@ None.
   live file go first, and otherwise the names decide. That outranks the names of other live files.
 - No gap is marked before a log's first piece or after its last.
 - Copies that differ partway, as when a power cut lost the last lines, are both kept in full.
-- A folder with a merged visit's name is that visit if it holds nothing that the visit didn't.
-  Otherwise it's a new one, and takes the first of NAME, NAME~2, NAME~3 and so on that's free. So
-  such visits sort in the order that they arrived, unless a move has freed an earlier name.
+- A folder with a merged visit's name, as it is, as `status` shows it or as it was filed, is that
+  visit if it holds nothing that the visit didn't. Otherwise it's a new one, and takes the first of
+  NAME, NAME~2, NAME~3 and so on that's free. So such visits sort in the order that they arrived,
+  unless a move has freed an earlier name.
 - A folder isn't merged or removed if it has no log, or a file that can't be read or is open for
   writing. Linux only reveals that last for a user's own files on a local disk, or to root.
 - A visit's size counts packed files as they are, and a hard link under each of its names. A folder

@@ -29,6 +29,16 @@ fn History.holds(self, visit: Visit, contents: Contents) -> Bool {
   })
 }
 
+// Returns the name of a visit that had all of this, and that has the folder's name or was filed
+// under it.
+pub fn History.recorded_as(self, folder_name: Str, contents: Contents) -> Text? {
+  for visit in @visits {
+    if names.stands_for(folder_name, visit.name) and @holds(visit, contents) { return visit.name }
+  }
+
+  @visits.first_where(visit => visit.folder_name == folder_name and @holds(visit, contents))?.name
+}
+
 fn History.free_name(self, folder_name: Str) -> Text {
   var name: Text = folder_name, number = 1
   while @visits.any(visit => visit.name == name) {
@@ -40,17 +50,15 @@ fn History.free_name(self, folder_name: Str) -> Text {
 }
 
 // Records a visit, unless an earlier one of that name had all of this. Such a folder has been kept,
-// or copied in twice, or is what an interrupted removal left.
+// restored or copied in twice, or is what an interrupted removal left.
 pub fn History.admit(edit self, folder_name: Str, take contents: Contents) -> Admission {
   claim @extends(old self)
   claim if result.is_new {
     every visit in old @visits { visit.name != result.name }
   }
 
-  for visit in @visits {
-    if visit.folder_name == folder_name and @holds(visit, contents) {
-      return Admission { name: visit.name, is_new: false }
-    }
+  if @recorded_as(folder_name, contents) is some(known) {
+    return Admission { name: known, is_new: false }
   }
 
   Contents { folders, files } = take contents

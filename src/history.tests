@@ -15,6 +15,7 @@ test "a folder's name may be used again for other contents" {
   _ = history.admit("v", folder_with([("a", "12")]))
   expect history.admit("v", folder_with([("a", "1")])).name == "v~2"
   expect history.admit("v", Contents { folders: Set.of(["empty"]) }).name == "v~3"
-  expect history.admit("v~2", folder_with([("a", "1")])).name == "v~2~2"
+  expect history.admit("v~2", folder_with([("a", "1")])) == Admission { name: "v~2", is_new: false }
+  expect history.admit("v~2", folder_with([("a", "12")])).name == "v~2~2"
   expect history.admit("v", folder_with([("a", "1")])) == Admission { name: "v~2", is_new: false }
 }

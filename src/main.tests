@@ -306,6 +306,21 @@ test "a visit with a number in its name is known when it's restored and filed ag
   })
 }
 
+test "under such a name, a folder with something new is another visit, if it has a log"
+    with scenarios {
+  on_machine(() => {
+    for text in [a, b] {
+      add_visit("v1", [text])
+      expect run_command("merge in h").exit_code == 0
+    }
+
+    write_file("in/u/v1~2/roof.jpg", "jpeg")
+    expect run_command("merge in h") == trouble(1, "u/v1~2 wasn't merged: it has no log in it")
+    add_visit("v1~2", [b])
+    expect run_command("merge in h").stdout.starts_with("u/v1~2: merged as v1~2~2, removed\n")
+  })
+}
+
 test "--keep leaves the folders, and a later merge removes them" with scenarios {
   on_machine(() => {
     add_visit("v1", [a, b])

@@ -4,6 +4,7 @@ import io
 import ./archive { Archive }
 import ./history { Admission, History }
 import ./layout
+import ./names
 import ./problem { Problem }
 import ./removal
 import ./report { Report, describe_logs, say }
@@ -34,14 +35,22 @@ fn admit_visits(
   for name, listing in listings {
     // This keeps a mistyped command from taking in a folder of photos. What's left of a visit that
     // was being removed may have no log either.
-    is_known = history.visits.any(visit => visit.folder_name == name)
-    if not is_known and listing.files.all(path => naming.slot(path) is none) {
-      report.trouble("{unit}/{name} wasn't merged: it has no log in it")
+    may_be_new = history.visits.any(visit => visit.folder_name == name)
+      or listing.files.any(path => naming.slot(path) is not none)
+    no_log = "{unit}/{name} wasn't merged: it has no log in it"
+    if not may_be_new and not history.visits.any(visit => names.stands_for(name, visit.name)) {
+      report.trouble(no_log)
       continue
     }
 
     contents = visits.read(folder.subfolder(name), listing) catch e {
       report.trouble("{unit}/{name} wasn't merged: {e}")
+      continue
+    }
+
+    // Under a name such as v1~2, only its contents show whether it's that visit or more photos.
+    if not may_be_new and history.recorded_as(name, contents) is none {
+      report.trouble(no_log)
       continue
     }
 
@@ -53,7 +62,7 @@ fn admit_visits(
 
 fn describe(folder_name: Str, admission: Admission) -> Text {
   verb = if admission.is_new { "merged" } else { "already merged" }
-  if admission.name == folder_name { verb } else { "{verb} as {admission.name}" }
+  if names.stands_for(folder_name, admission.name) { verb } else { "{verb} as {admission.name}" }
 }
 
 fn merge_unit(archive: Archive, unit: Str, folder: io.Folder, keep: Bool, edit report: Report) {

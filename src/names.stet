@@ -1,4 +1,5 @@
 // What a file's name says about it: which log it belongs to, and how often it has been rotated.
+import printf
 
 // How a rotated file is packed, by the end of its name.
 pub table Packing | suffix: Str {
@@ -152,6 +153,11 @@ pub fn Naming.slot(self, path: Str) -> Slot? {
   starts_at_zero = usage.by_tail.get(tail) is some(own) and own.has_zero and own.has_live_name
   age = if starts_at_zero { number + 1 } else { number }
   Slot { log, age, packing: name.packing }
+}
+
+// Whether `given` is this name, as it is or as `status` shows it, with no control characters.
+pub fn stands_for(given: Str, name: Str) -> Bool {
+  given == name or (given.contains("\u{FFFD}") and given == printf.replace_control_chars(name))
 }
 
 // Sorts names as people do, with visit-2 before visit-10.
