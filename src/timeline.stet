@@ -150,35 +150,33 @@ fn goes_before_tail(all: [Generation], counts: Map<Int, Int>, number: Int, first
     and all[number].members.all(found => found.series < all[first].members[0].series)
 }
 
-// Adds a stretch to `placed` in this order, except that each tail goes where its count says. No
-// link leads on from a tail, so the links alone would allow it anywhere up to the end.
-fn place(all: [Generation], order: [Int], edit placed: Set<Int>) {
-  claim every number in order { placed.has(number) }
-  claim every number in old placed { placed.has(number) }
-
+// No link leads on from a tail, so `order` may have it anywhere up to the end. Returns the stretch
+// as far as its last tail, with each tail where its count says, and the rest as `order` has them.
+fn up_to_last_tail(all: [Generation], order: [Int]) -> List<Int> {
   var tails = order.filter_map(number => tail_ending_at(all, number))
-  if not tails.is_empty() {
-    counts = counts_from(all, order[0])
-    tails.sort_by(tail => (counts[tail.first], all[tail.first].was_rotated(), tail.first))
+  if tails.is_empty() { return [] }
 
-    var rest = order.filter(number => not tails.any(tail => tail.first <= number <= tail.last))
-    for Tail { first, last } in tails {
-      // Where visits disagree about the counts, what one of them has before a file stays before it.
-      var before = Set<Int>()
-      for _, number in reverse rest {
-        if goes_before_tail(all, counts, number, first)
-            or all[number].newer.any(link => before.has(link.to)) {
-          before.add(number)
-        }
+  counts = counts_from(all, order[0])
+  tails.sort_by(tail => (counts[tail.first], all[tail.first].was_rotated(), tail.first))
+
+  var placed = List<Int>()
+  var rest = order.filter(number => not tails.any(tail => tail.first <= number <= tail.last))
+  for Tail { first, last } in tails {
+    // Where visits disagree about the counts, what one of them has before a file stays before it.
+    var before = Set<Int>()
+    for _, number in reverse rest {
+      if goes_before_tail(all, counts, number, first)
+          or all[number].newer.any(link => before.has(link.to)) {
+        before.add(number)
       }
-
-      placed.extend(before.keys().reversed())
-      for number in first..=last { placed.add(number) }
-      rest.retain(number => not before.has(number))
     }
+
+    placed.append(before.keys().reversed())
+    for number in first..=last { placed.push(number) }
+    rest.retain(number => not before.has(number))
   }
 
-  placed.extend(order)
+  placed
 }
 
 // Returns the generations' numbers, oldest first.
@@ -189,7 +187,12 @@ fn put_in_order(all: [Generation]) -> List<Int> {
   }
 
   var placed = Set<Int>()
-  for stretch in stretches(all) { place(all, follow_links(all, stretch), edit placed) }
+  for stretch in stretches(all) {
+    order = follow_links(all, stretch)
+    placed.extend(up_to_last_tail(all, order))
+    placed.extend(order)
+  }
+
   placed.keys()
 }
 
