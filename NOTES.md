@@ -8,24 +8,28 @@ None.
 2. A visit that's in the history can always be recovered, whatever is merged later, and even if the
    power fails during a merge or a move. It only leaves by its own move, once all of it is safely
    in OUT.
-3. Lines that the unit really repeated are kept.
+3. Lines that the unit really repeated are kept, unless two files start with four lines that no
+   visit shows to be a repeat. Those may be joined, though each visit can still be restored.
 4. Pieces with too little overlap to prove a join stay separate.
-5. Wherever something may be missing between two pieces, a gap is marked.
+5. Wherever the visits show that something may be missing between two pieces, a gap is marked. They
+   don't show a rotated file that was left empty, or cut at the end of a line.
 6. Neither the unit's clock nor the order in which visits reach the office changes a log's history.
-   The one exception is the order of two different visits that were filed under one name. A visit
-   and a folder that has its name, such as v1~2, count as filed under one.
-7. A rotated file's lines are in its log, or the file is named as one that can't be unpacked.
+   The one exception is folders that were filed under one name: their order, and whether they make
+   one visit or two. A visit and a folder that has its name, such as v1~2, count as such.
+7. A rotated file's lines are in its log, or the file is named as one that can't be unpacked. That
+   goes for the names of rotated files that are given below, and no others.
 8. Nothing is read outside the folders on the command line, except that a merge looks for
    index.sha256 above VISITS and HISTORY.
 9. For any visit with a mark, `read --until` and then `read --after` print exactly the whole text,
    and `--until` has every whole line that the visit had of that log.
 10. `read` leaves out no line of a piece, unless the version before it has that line at the same
-    place. Lines that the unit really repeated are printed each time.
+    place. Lines that the unit really repeated are printed each time, unless their two files pass
+    for versions.
 11. Every gap has a mark in what `read` prints.
 12. `read` changes no file.
 13. With `--move`, OUT has just what `restore` would have given without it.
 14. A move that's refused leaves the history as it was.
-15. A move changes no other unit's history.
+15. A move changes no other unit's history, unless OUT is inside one that lies outside HISTORY.
 16. A visit's last files, when they follow a skipped number and join nothing, go where README.md's
     rule puts them, in whatever order the visits arrive.
 17. A merge never puts a history inside a unit's history.
@@ -66,8 +70,10 @@ None.
   visit if it holds nothing that the visit didn't. Otherwise it's a new one, and takes the first of
   NAME, NAME~2, NAME~3 and so on that's free. So such visits sort in the order that they arrived,
   unless a move has freed an earlier name.
-- A folder isn't merged or removed if it has no log, or a file that can't be read or is open for
-  writing. Linux only reveals that last for a user's own files on a local disk, or to root.
+- A folder with no log isn't merged or removed, unless an earlier visit was filed under its name, or
+  it's a visit that's already merged.
+- Nor is a folder with a file that can't be read or is open for writing. Linux only reveals that
+  last for a user's own files on a local disk, or to root.
 - A visit's size counts packed files as they are, and a hard link under each of its names. A folder
   that's too large stays, even if it's a copy of a visit that's in the history.
 - A folder with an index.sha256 is taken for a history. Nothing in it is merged or removed, nor is a

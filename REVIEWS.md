@@ -1,4 +1,6 @@
 # Reviews
+Bugs 1, 3, 4 and 5 and question 13 below have since been fixed. The owner has settled the rest as
+they stand, and README.md gives them as limits.
 
 ## 2027-01-09, of 6655edf
 Three bugs, none of which loses data. All were seen in the built program.
