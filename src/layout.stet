@@ -10,212 +10,32 @@
 // that a join was wrong.
 part proofs/layout
 
-import gzip
 import system
-import ./copies { LogCopy }
 import ./history { History, Visit }
-import ./index { Index, LogSummary, Receipt, Source, VisitFile, checksum }
-import ./names { Naming, Slot }
+import ./index { Index, LogSummary, Receipt, Source, checksum }
+import ./logs { Log, LogFile }
 import ./pool { Pool, Span }
 import ./timeline { Gap }
-import ./twins { LogText }
 
 pub data Layout { files: Map<Text, Span>, index: Index }
-
-// A file that's a copy of a log. `visit` is its visit's position in the history, and `text` is
-// what the file holds once it's unpacked.
-data LogFile { visit: Int, path: Text, text: Span, is_gzipped: Bool }
-
-// A log's files, by their series and their age.
-type LogFiles = Map<(Int, Int), LogFile>
-
-// The text of each rotated .gz file, by its bytes. It's none if the file is damaged, as by a copy
-// that was cut short.
-type Unpacked = Map<Span, Span?>
-
-fn unpack(edit pool: Pool, packed: Span) -> Span? {
-  text = gzip.decompress(pool.bytes(packed)) catch _ { return none }
-  pool.add(text)
-}
-
-fn unpack_all(edit history: History, naming: Naming) -> Unpacked {
-  claim history.extends(old history)
-
-  var unpacked: Unpacked = Map()
-  for visit in history.visits {
-    for path, span in visit.files {
-      if naming.slot(path)?.packing == :gzip and not unpacked.has(span) {
-        unpacked[span] = unpack(edit history.pool, span)
-      }
-    }
-  }
-
-  unpacked
-}
-
-// Returns none if the file can't be unpacked. It's then stored like any other file, and is missing
-// from its log.
-fn text_of(slot: Slot, bytes: Span, unpacked: Unpacked) -> Span? {
-  match slot.packing else return bytes {
-    :gzip => unpacked[bytes]
-    :xz | :bzip2 | :zstd => none
-  }
-}
-
-fn unreadable_files(visits: [Visit], naming: Naming, unpacked: Unpacked) -> List<VisitFile> {
-  var files = List<VisitFile>()
-  for visit in visits {
-    for path, span in visit.files {
-      if naming.slot(path) is some(slot) and text_of(slot, span, unpacked) is none {
-        files.push(VisitFile { visit: visit.name, path })
-      }
-    }
-  }
-
-  files.sorted_by(file => (names.sort_key(file.visit), file.path[..]))
-}
-
-// Returns `by_stem`, having taught it the folders of each visit that shows separate logs.
-fn with_separate_logs(history: History, by_stem: Naming, unpacked: Unpacked) -> Naming {
-  var naming = by_stem
-  for position, visit in history.visits {
-    if history.is_superseded(position) { continue }
-
-    var folders = Map<Text, Set<Text>>(), texts = Map<Text, List<LogText>>()
-    for path, span in visit.files {
-      slot = by_stem.slot(path) else continue
-      folder = names.folder_of(path)
-      folders.get_or_insert(slot.log, Set()).add(folder)
-      text = history.pool.bytes(text_of(slot, span, unpacked) else continue)
-      texts.get_or_insert(slot.log, []).push(LogText { folder, age: slot.age, text })
-    }
-
-    for stem, files in texts {
-      if twins.show_separate_logs(files) { naming.tell_apart(stem, folders[stem]) }
-    }
-  }
-
-  naming
-}
-
-// Returns a visit's files by log and age.
-fn files_by_slot(
-  history: History,
-  naming: Naming,
-  visit: Int,
-  unpacked: Unpacked,
-) -> Map<(Text, Int), List<LogFile>> {
-  var slots = Map<(Text, Int), List<LogFile>>()
-  for path, span in history.visits[visit].files {
-    slot = naming.slot(path) else continue
-    text = text_of(slot, span, unpacked) else continue
-
-    // A live file with nothing in it yet would only make a piece of nothing.
-    if slot.age == 0 and text.size == 0 { continue }
-    file = LogFile { visit, path, text, is_gzipped: slot.packing == :gzip }
-    slots.get_or_insert((slot.log, slot.age), []).push(file)
-  }
-
-  slots
-}
-
-fn log_files(history: History, naming: Naming, unpacked: Unpacked) -> Map<Text, LogFiles> {
-  by_name = List
-    .filled_by(history.visits.size, visit => visit)
-    .sorted_by(visit => names.sort_key(history.visits[visit].name))
-
-  var logs = Map<Text, LogFiles>(), next_series = 0
-  for visit in by_name {
-    series = next_series
-    next_series += 1
-    for (log, age), rivals in files_by_slot(history, naming, visit, unpacked) {
-      edit files = logs.get_or_insert(log, Map())
-      longest = rivals.max_by(file => file.text.size) else panic("a slot has a file")
-      text = history.pool.bytes(longest.text)
-      if rivals.all(file => text.starts_with(history.pool.bytes(file.text))) {
-        files[(series, age)] = longest
-        continue
-      }
-
-      // a.log.2 and a.log.2.gz differ, so one was left behind, and neither's number can be
-      // believed. Each is a series of its own, which only its contents can place.
-      for file in rivals {
-        // A twin in another folder still counts once, as the longest.
-        is_twin = names.folder_of(file.path) != names.folder_of(longest.path)
-        if is_twin and text.starts_with(history.pool.bytes(file.text)) { continue }
-
-        files[(next_series, age)] = file
-        next_series += 1
-      }
-    }
-  }
-
-  logs
-}
 
 // A timeline's piece, in terms of the files that it came from.
 data Piece { text: Span, files: List<LogFile>, gap_before: Gap? }
 
-// Returns a copy for each of the files, and no others.
-fn copies_in(pool: Pool, files: LogFiles) -> List<LogCopy> {
-  claim every (series, age), _ in files {
-    any found in result { found.series == series and found.age == age }
-  }
-
-  claim every found in result {
-    files.get((found.series, found.age)) is some(file)
-      and found.visit == file.visit
-      and pool.has(file.text)
-      and pool.bytes(file.text) == found.text
-  }
-
-  var all = List<LogCopy>()
-  for (series, age), file in files {
-    all.push(LogCopy { visit: file.visit, series, age, text: pool.bytes(file.text) })
-  }
-
-  all.sort_by(found => (found.series, -found.age))
-  all
-}
-
-fn pieces_of(pool: Pool, files: LogFiles) -> List<Piece> {
+fn pieces_of(pool: Pool, log: Log) -> List<Piece> {
   // These are the timeline's pieces and gaps.
-  spec arranged = timeline.arrange(copies_in(pool, files))
+  spec arranged = log.pieces(pool)
   claim result.size == arranged.size and every i, piece in result {
     piece.gap_before == arranged[i].gap_before
       and pool.has(piece.text)
       and pool.bytes(piece.text) == arranged[i].longest.text
   }
 
-  timeline.arrange(copies_in(pool, files)).map(piece => Piece {
-    text: files[(piece.longest.series, piece.longest.age)].text,
-    files: piece.members.map(member => files[(member.series, member.age)]),
+  log.pieces(pool).map(piece => Piece {
+    text: log.file_of(piece.longest).text,
+    files: piece.members.map(member => log.file_of(member)),
     gap_before: piece.gap_before,
   })
-}
-
-// One log, as `plan` would find it.
-pub type Log { files: LogFiles, pub readonly unreadable: List<VisitFile> }
-
-// The history is only edited to add the unpacked texts to its pool.
-pub fn find_log(edit history: History, name: Str) -> Log {
-  by_stem = history.naming()
-  unpacked = unpack_all(edit history, by_stem)
-  naming = with_separate_logs(history, by_stem, unpacked)
-  Log {
-    files: log_files(history, naming, unpacked).get(name) else Map(),
-    unreadable: unreadable_files(history.visits, naming, unpacked)
-      .filter(file => naming.slot(file.path)?.log == name),
-  }
-}
-
-// Each copy's `visit` is a position in the history.
-pub fn Log.pieces(self, pool: Pool) -> List<timeline.Piece> {
-  claim every piece in result {
-    every member in piece.members { piece.longest.text.starts_with(member.text) }
-  }
-
-  timeline.arrange(copies_in(pool, @files))
 }
 
 spec fn is_mark(text: [u8], gap: Gap) -> Bool { text.ends_with("--- GAP: {gap.reason} ---\n") }
@@ -243,10 +63,10 @@ fn looks_numbered(name: Str) -> Bool {
 
 // The log a.log/000001.log can't have its folder in logs/ if there's a log a.log, whose piece has
 // that path. It goes in logs-2/, by the number of parts in its name, so no log there is in another.
-fn log_folder(name: Str, files_by_log: Map<Text, LogFiles>) -> Text {
+fn log_folder(name: Str, by_name: Map<Text, Log>) -> Text {
   parts = name.split('/').list()
   is_in_the_way = any at in 1..parts.size {
-    looks_numbered(parts[at]) and files_by_log.has(parts[..at].join("/"))
+    looks_numbered(parts[at]) and by_name.has(parts[..at].join("/"))
   }
 
   if is_in_the_way { "logs-{parts.size}/{name}" } else { "logs/{name}" }
@@ -332,32 +152,28 @@ fn Tree.add_log(edit self, edit pool: Pool, name: Str, folder: Str, pieces: [Pie
   log
 }
 
-fn Tree.add_logs(
-  edit self,
-  edit pool: Pool,
-  files_by_log: Map<Text, LogFiles>,
-) -> List<LogSummary> {
+fn Tree.add_logs(edit self, edit pool: Pool, by_name: Map<Text, Log>) -> List<LogSummary> {
   claim pool.extends(old pool)
-  claim every name, files in files_by_log {
-    shows_log(@files, pool, log_folder(name, files_by_log), pieces_of(old pool, files))
+  claim every name, log in by_name {
+    shows_log(@files, pool, log_folder(name, by_name), pieces_of(old pool, log))
   }
 
-  sorted_names = files_by_log.keys().sorted()
-  folders = sorted_names.map(name => log_folder(name, files_by_log))
-  timelines = sorted_names.map(name => pieces_of(pool, files_by_log[name]))
-  var logs = List<LogSummary>()
+  sorted_names = by_name.keys().sorted()
+  folders = sorted_names.map(name => log_folder(name, by_name))
+  timelines = sorted_names.map(name => pieces_of(pool, by_name[name]))
+  var summaries = List<LogSummary>()
   for at, name in sorted_names {
     invariant every i in 0..at { shows_log(@files, pool, folders[i], timelines[i]) }
 
     spec files_before = @files
     spec pool_before = pool
-    logs.push(@add_log(edit pool, name, folders[at], timelines[at]))
+    summaries.push(@add_log(edit pool, name, folders[at], timelines[at]))
     prove every i in 0..at { shows_log(@files, pool, folders[i], timelines[i]) } by {
       still_shown(files_before, pool_before, @files, pool, folders[i], timelines[i])
     }
   }
 
-  logs
+  summaries
 }
 
 // The longest name that Linux allows a file or a folder.
@@ -438,35 +254,32 @@ pub fn plan(edit history: History) -> Layout uses nothing {
   claim identical(result.index.checksums, checksums_of(result.files, history.pool))
 
   // Every piece of every log is a file, and so is every gap.
-  claim any log_files(with_texts, _, _) returned files_by_log {
-    history.pool.extends(with_texts.pool) and every name, files in files_by_log {
+  claim any logs.find(with_texts) returned found {
+    history.pool.extends(with_texts.pool) and every name, log in found.by_name {
       shows_log(
         result.files,
         history.pool,
-        log_folder(name, files_by_log),
-        pieces_of(with_texts.pool, files),
+        log_folder(name, found.by_name),
+        pieces_of(with_texts.pool, log),
       )
     }
   }
 
   var tree = Tree {}, visits = List<Receipt>()
-  naming = history.naming()
-  unpacked = unpack_all(edit history, naming)
-  unreadable = unreadable_files(history.visits, naming, unpacked)
-  files_by_log = log_files(history, with_separate_logs(history, naming, unpacked), unpacked)
+  found = logs.find(edit history)
   spec pool_before = history.pool
-  logs = tree.add_logs(edit history.pool, files_by_log)
+  summaries = tree.add_logs(edit history.pool, found.by_name)
   spec files_before = tree.files
   for position, visit in history.visits {
     visits.push(tree.add_visit(history.pool, position, visit))
   }
 
-  prove every name, files in files_by_log {
+  prove every name, log in found.by_name {
     shows_log(
       tree.files,
       history.pool,
-      log_folder(name, files_by_log),
-      pieces_of(pool_before, files),
+      log_folder(name, found.by_name),
+      pieces_of(pool_before, log),
     )
   } by {
     still_shown(
@@ -474,15 +287,17 @@ pub fn plan(edit history: History) -> Layout uses nothing {
       history.pool,
       tree.files,
       history.pool,
-      log_folder(name, files_by_log),
-      pieces_of(pool_before, files),
+      log_folder(name, found.by_name),
+      pieces_of(pool_before, log),
     )
   }
 
   checksums = checksums_of(tree.files, history.pool)
+  unreadable = found.unreadable.map(one => one.file)
+  index = Index { logs: summaries, unreadable, checksums, visits }
 
   // Most of these visits' folders are long gone, so a mistake here couldn't be undone.
-  layout = Layout { files: tree.files, index: Index { logs, unreadable, checksums, visits } }
+  layout = Layout { files: tree.files, index }
   if not layout.keeps_every_visit(history) { panic("the new history would lose a visit") }
   layout
 }

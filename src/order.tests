@@ -2,7 +2,7 @@
 // README.md's rule. The counts come from the generations that the files were drawn from.
 import random
 import ./history { Contents, History }
-import ./layout
+import ./logs
 import ./samples { lines }
 
 // A file of the visit v0, v1 and so on. If it's spoiled, no other file has its lines.
@@ -42,7 +42,9 @@ fn pieces_of(files: [DrawnFile], edit rng: random.Rng) -> List<List<DrawnFile>> 
     _ = history.admit("v{own[0].visit}", contents)
   }
 
-  layout.find_log(edit history, "p.log").pieces(history.pool).map(piece => {
+  found = logs.find(edit history)
+  log = found.by_name.get("p.log") else return []
+  log.pieces(history.pool).map(piece => {
     piece.members.flat_map(one => visits[one.visit].filter(file => file.age == one.age))
   })
 }

@@ -4,7 +4,7 @@ import printf
 import ./archive { Archive }
 import ./history { History }
 import ./index { LogSummary }
-import ./layout
+import ./logs { Unreadable }
 import ./problem { Problem }
 import ./report { describe_unreadable, warn }
 import ./timeline { Piece }
@@ -88,8 +88,10 @@ pub fn run(history_path: Path, unit_name: Str, log_name: Str, range: Range) {
 
   var unit = load_unit(history_path, unit_name)
   saved = unit.log(log_name)
-  log = layout.find_log(edit unit.history, saved.name)
-  pieces = log.pieces(unit.history.pool)
+  found = logs.find(edit unit.history)
+
+  // Today's rules may find no such log, if an earlier version saved it.
+  pieces = found.by_name.get(saved.name)?.pieces(unit.history.pool) else []
   if not is_as_saved(pieces, saved) {
     fail Problem {
       path: "{unit.name}/{saved.name}",
@@ -100,7 +102,9 @@ pub fn run(history_path: Path, unit_name: Str, log_name: Str, range: Range) {
   visit_names = unit.history.visits.map(visit => visit.name)
   whole = transcript.parts_of(pieces, visit_names)
   parts = range.select(whole, visit_names)
-  for file in log.unreadable { warn(describe_unreadable(unit.name, file)) }
+  for Unreadable { file, log } in found.unreadable {
+    if log == saved.name { warn(describe_unreadable(unit.name, file)) }
+  }
 
   // Output that's lost sets the exit code by itself, as it does for the other commands.
   io.with_stdout(add => for part in parts { part.print(visit_names, add) }) catch _ {}
