@@ -112,32 +112,46 @@ fn files_by_slot(
   slots
 }
 
-fn log_files(history: History, naming: Naming, unpacked: Unpacked) -> Map<Text, Log> {
-  by_name = List
+fn is_start_of(pool: Pool, file: LogFile, other: LogFile) -> Bool {
+  pool.bytes(other.text).starts_with(pool.bytes(file.text))
+}
+
+// Whether it's a twin that counts once, as `longest`, whatever the other files of its age hold.
+fn is_shorter_twin(pool: Pool, file: LogFile, longest: LogFile) -> Bool {
+  names.folder_of(file.path) != names.folder_of(longest.path) and is_start_of(pool, file, longest)
+}
+
+// Rivals are the files that one visit has of a log at one age, such as a.log.2 and a.log.2.gz.
+// Returns those that count, which is the longest alone if the others are all the start of it.
+fn settle_rivals(pool: Pool, rivals: [LogFile]) -> List<LogFile> {
+  longest = rivals.max_by(file => file.text.size) else panic("a slot has a file")
+  if rivals.all(file => is_start_of(pool, file, longest)) { return [longest] }
+
+  rivals.filter(file => not is_shorter_twin(pool, file, longest))
+}
+
+// Gives each file its series, in the order of the visits' names.
+fn logs_by_name(history: History, naming: Naming, unpacked: Unpacked) -> Map<Text, Log> {
+  in_order = List
     .filled_by(history.visits.size, visit => visit)
     .sorted_by(visit => names.sort_key(history.visits[visit].name))
 
   var logs = Map<Text, Log>(), next_series = 0
-  for visit in by_name {
+  for visit in in_order {
     series = next_series
     next_series += 1
-    for (log, age), rivals in files_by_slot(history, naming, visit, unpacked) {
-      edit files = logs.get_or_insert(log, Log {}).files
-      longest = rivals.max_by(file => file.text.size) else panic("a slot has a file")
-      text = history.pool.bytes(longest.text)
-      if rivals.all(file => text.starts_with(history.pool.bytes(file.text))) {
-        files[(series, age)] = longest
+    for (name, age), rivals in files_by_slot(history, naming, visit, unpacked) {
+      edit log = logs.get_or_insert(name, Log {})
+      files = settle_rivals(history.pool, rivals)
+      if files is [only] {
+        log.files[(series, age)] = only
         continue
       }
 
-      // a.log.2 and a.log.2.gz differ, so one was left behind, and neither's number can be
-      // believed. Each is a series of its own, which only its contents can place.
-      for file in rivals {
-        // A twin in another folder still counts once, as the longest.
-        is_twin = names.folder_of(file.path) != names.folder_of(longest.path)
-        if is_twin and text.starts_with(history.pool.bytes(file.text)) { continue }
-
-        files[(next_series, age)] = file
+      // They differ, so one was left behind, and none of their numbers can be believed. Each is a
+      // series of its own, which only its contents can place.
+      for file in files {
+        log.files[(next_series, age)] = file
         next_series += 1
       }
     }
@@ -154,7 +168,7 @@ pub fn find(edit history: History) -> Logs {
   unpacked = unpack_all(edit history, by_stem)
   naming = with_separate_logs(history, by_stem, unpacked)
   Logs {
-    by_name: log_files(history, naming, unpacked),
+    by_name: logs_by_name(history, naming, unpacked),
     unreadable: unreadable_files(history.visits, naming, unpacked),
   }
 }
