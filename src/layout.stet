@@ -13,38 +13,40 @@ part proofs/layout
 import system
 import ./history { History, Visit }
 import ./index { Index, LogSummary, Receipt, Source, checksum }
-import ./logs { Log, LogFile }
+import ./logs { Log, Logs }
 import ./pool { Pool, Span }
-import ./timeline { Gap }
+import ./timeline { Gap, Piece, gap_line }
 
 pub data Layout { files: Map<Text, Span>, index: Index }
-
-// A timeline's piece, in terms of the files that it came from.
-data Piece { text: Span, files: List<LogFile>, gap_before: Gap? }
-
-fn pieces_of(pool: Pool, log: Log) -> List<Piece> {
-  // These are the timeline's pieces and gaps.
-  spec arranged = log.pieces(pool)
-  claim result.size == arranged.size and every i, piece in result {
-    piece.gap_before == arranged[i].gap_before
-      and pool.has(piece.text)
-      and pool.bytes(piece.text) == arranged[i].longest.text
-  }
-
-  log.pieces(pool).map(piece => Piece {
-    text: log.file_of(piece.longest).text,
-    files: piece.members.map(member => log.file_of(member)),
-    gap_before: piece.gap_before,
-  })
-}
 
 spec fn is_mark(text: [u8], gap: Gap) -> Bool { text.ends_with("--- GAP: {gap.reason} ---\n") }
 
 // The mark is a line of its own when a log's files are printed one after another.
-fn mark(gap: Gap, text_before: [u8]) -> List<u8> {
+fn mark(gap: Gap, follows_a_line: Bool) -> List<u8> {
   claim is_mark(result, gap)
 
-  concat([if text_before.ends_with("\n") { "" } else { "\n" }, "--- GAP: {gap.reason} ---\n"])
+  concat([if follows_a_line { "" } else { "\n" }, gap_line(gap.reason)])
+}
+
+// Every mark that a tree may need, by the arguments of `mark`.
+type Marks = Map<(Gap, Bool), Span>
+
+spec fn are_marks(marks: Marks, pool: Pool) -> Bool {
+  every (gap, _), span in marks { pool.has(span) and is_mark(pool.bytes(span), gap) }
+}
+
+// A log's pieces borrow the pool's bytes, so the marks have to be there before those are found.
+fn add_marks(edit pool: Pool) -> Marks {
+  claim are_marks(result, pool) and pool.extends(old pool)
+
+  var marks: Marks = Map()
+  for gap in Gap.all {
+    for follows_a_line in [true, false] {
+      marks[(gap, follows_a_line)] = pool.add(mark(gap, follows_a_line))
+    }
+  }
+
+  marks
 }
 
 // How many files the first `count` pieces take up, with their gaps.
@@ -85,7 +87,9 @@ spec fn shows_piece(
   piece: Piece,
 ) -> Bool {
   (any path, span in files {
-    is_numbered(path, folder, number, "log") and span == piece.text
+    is_numbered(path, folder, number, "log")
+      and pool.has(span)
+      and pool.bytes(span) == piece.longest.text
   })
     and if piece.gap_before is some(gap) {
       any path, span in files {
@@ -120,56 +124,75 @@ fn Tree.add_numbered(edit self, folder: Str, number: Int, extension: Str, text: 
   path
 }
 
-fn Tree.add_log(edit self, edit pool: Pool, name: Str, folder: Str, pieces: [Piece]) -> LogSummary {
-  claim shows_log(@files, pool, folder, pieces)
-  claim has_all(@files, old @files) and pool.extends(old pool)
+fn Tree.add_log(
+  edit self,
+  pool: Pool,
+  marks: Marks,
+  name: Str,
+  folder: Str,
+  log: Log,
+) -> LogSummary {
+  proved require are_marks(marks, pool)
+  claim shows_log(@files, pool, folder, log.pieces(pool))
+  claim has_all(@files, old @files)
 
-  var log = LogSummary { name }, number = 0
+  pieces = log.pieces(pool)
+  var summary = LogSummary { name }, number = 0
   for at, piece in pieces {
     invariant number == files_for(pieces, at)
-    invariant has_all(@files, old @files) and pool.extends(old pool)
+    invariant has_all(@files, old @files)
     invariant every i in 0..at {
       shows_piece(@files, pool, folder, files_for(pieces, i + 1), pieces[i])
     }
 
+    spec files_before = @files
     if piece.gap_before is some(gap) {
       number += 1
-      text = pool.add(mark(gap, pool.bytes(pieces[at - 1].text)))
-      log.gaps[@add_numbered(folder, number, "gap", text)] = gap
+      text = marks[(gap, pieces[at - 1].longest.text.ends_with("\n"))]
+      summary.gaps[@add_numbered(folder, number, "gap", text)] = gap
     }
 
     number += 1
-    path = @add_numbered(folder, number, "log", piece.text)
-    for file in piece.files {
+    path = @add_numbered(folder, number, "log", log.file_of(piece.longest).text)
+    prove has_all(@files, files_before)
+    prove shows_piece(@files, pool, folder, number, piece)
+    prove every i in 0..at {
+      shows_piece(@files, pool, folder, files_for(pieces, i + 1), pieces[i])
+    }
+
+    for member in piece.members {
       // Packing the text again might not give the same bytes, so a packed file is stored too.
+      file = log.file_of(member)
       if not file.is_gzipped { @piece_paths[(file.visit, file.path)] = path }
     }
 
-    log.pieces += 1
-    log.bytes += piece.text.size
+    summary.pieces += 1
+    summary.bytes += piece.longest.text.size
   }
 
-  log
+  summary
 }
 
-fn Tree.add_logs(edit self, edit pool: Pool, by_name: Map<Text, Log>) -> List<LogSummary> {
-  claim pool.extends(old pool)
+fn Tree.add_logs(edit self, pool: Pool, marks: Marks, by_name: Map<Text, Log>) -> List<LogSummary> {
+  proved require are_marks(marks, pool)
   claim every name, log in by_name {
-    shows_log(@files, pool, log_folder(name, by_name), pieces_of(old pool, log))
+    shows_log(@files, pool, log_folder(name, by_name), log.pieces(pool))
   }
 
-  sorted_names = by_name.keys().sorted()
-  folders = sorted_names.map(name => log_folder(name, by_name))
-  timelines = sorted_names.map(name => pieces_of(pool, by_name[name]))
+  names = by_name.keys().sorted()
+  folders = names.map(name => log_folder(name, by_name))
   var summaries = List<LogSummary>()
-  for at, name in sorted_names {
-    invariant every i in 0..at { shows_log(@files, pool, folders[i], timelines[i]) }
+  for at, name in names {
+    invariant every i in 0..at {
+      shows_log(@files, pool, folders[i], by_name[names[i]].pieces(pool))
+    }
 
     spec files_before = @files
-    spec pool_before = pool
-    summaries.push(@add_log(edit pool, name, folders[at], timelines[at]))
-    prove every i in 0..at { shows_log(@files, pool, folders[i], timelines[i]) } by {
-      still_shown(files_before, pool_before, @files, pool, folders[i], timelines[i])
+    summaries.push(@add_log(pool, marks, name, folders[at], by_name[name]))
+    prove every i in 0..at {
+      shows_log(@files, pool, folders[i], by_name[names[i]].pieces(pool))
+    } by {
+      still_shown(files_before, @files, pool, folders[i], by_name[names[i]].pieces(pool))
     }
   }
 
@@ -260,41 +283,32 @@ pub fn plan(edit history: History) -> Layout uses nothing {
         result.files,
         history.pool,
         log_folder(name, found.by_name),
-        pieces_of(with_texts.pool, log),
+        log.pieces(history.pool),
       )
     }
   }
 
+  Logs { by_name, unreadable } = logs.find(edit history)
+  marks = add_marks(edit history.pool)
+  pool = history.pool
+
   var tree = Tree {}, visits = List<Receipt>()
-  found = logs.find(edit history)
-  spec pool_before = history.pool
-  summaries = tree.add_logs(edit history.pool, found.by_name)
+  summaries = tree.add_logs(pool, marks, by_name)
   spec files_before = tree.files
-  for position, visit in history.visits {
-    visits.push(tree.add_visit(history.pool, position, visit))
-  }
+  for position, visit in history.visits { visits.push(tree.add_visit(pool, position, visit)) }
 
-  prove every name, log in found.by_name {
-    shows_log(
-      tree.files,
-      history.pool,
-      log_folder(name, found.by_name),
-      pieces_of(pool_before, log),
-    )
+  prove every name, log in by_name {
+    shows_log(tree.files, pool, log_folder(name, by_name), log.pieces(pool))
   } by {
-    still_shown(
-      files_before,
-      history.pool,
-      tree.files,
-      history.pool,
-      log_folder(name, found.by_name),
-      pieces_of(pool_before, log),
-    )
+    still_shown(files_before, tree.files, pool, log_folder(name, by_name), log.pieces(pool))
   }
 
-  checksums = checksums_of(tree.files, history.pool)
-  unreadable = found.unreadable.map(one => one.file)
-  index = Index { logs: summaries, unreadable, checksums, visits }
+  index = Index {
+    logs: summaries,
+    unreadable: unreadable.map(found => found.file),
+    checksums: checksums_of(tree.files, pool),
+    visits,
+  }
 
   // Most of these visits' folders are long gone, so a mistake here couldn't be undone.
   layout = Layout { files: tree.files, index }

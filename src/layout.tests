@@ -71,7 +71,7 @@ test "a gap's mark stands between the pieces, on a line of its own" {
 test "visits that were filed under one name go in the order that they arrived" {
   (first, second) = each((a, b), (b, a))
   tree = tree_of([("v", folder_with([("p.log", first)])), ("v", folder_with([("p.log", second)]))])
-  expect tree.values() == [first, mark(:unjoined, "\n").utf8_lossy(), second]
+  expect tree.values() == [first, mark(:unjoined, true).utf8_lossy(), second]
 }
 
 test "of two copies with one age, the shorter is stored apart" {
@@ -81,14 +81,14 @@ test "of two copies with one age, the shorter is stored apart" {
 
 test "two different files with one age are both in the log, and neither is given that place" {
   files = folder_with([("p.log.2", a), ("p.1.log", "x\n"), ("p.log.1", "y\n"), ("p.log", b)])
-  (missing, unjoined) = (mark(:file_missing, "\n").utf8_lossy(), mark(:unjoined, "\n").utf8_lossy())
+  (missing, unjoined) = (mark(:file_missing, true).utf8_lossy(), mark(:unjoined, true).utf8_lossy())
   expect tree_of([("v", files)]).values() == [a, missing, b, unjoined, "x\n", unjoined, "y\n"]
 }
 
 test "a file whose number is in doubt isn't folded into another file of its visit" {
   banner = lines("boot", 4)
   files = folder_with([("p.1.log", b), ("p.log.1", banner), ("p.log", banner + a)])
-  unjoined = mark(:unjoined, "\n").utf8_lossy()
+  unjoined = mark(:unjoined, true).utf8_lossy()
   expect tree_of([("v", files)]).values() == [banner + a, unjoined, b, unjoined, banner]
 }
 
@@ -211,7 +211,7 @@ test "a folder that was copied twice is one log, whose gap is marked" {
 
   expect tree == Map.of_pairs([
     ("logs/p.log/000001.log", a),
-    ("logs/p.log/000002.gap", mark(:unjoined, "\n").utf8_lossy()),
+    ("logs/p.log/000002.gap", mark(:unjoined, true).utf8_lossy()),
     ("logs/p.log/000003.log", b),
     ("other/v2/log/p.log", lines("a", 6)),
   ])

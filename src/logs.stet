@@ -205,5 +205,12 @@ pub fn Log.pieces(self, pool: Pool) -> List<Piece> {
     every member in piece.members { piece.longest.text.starts_with(member.text) }
   }
 
+  // A piece's bytes are those of the file that its longest copy came from.
+  claim every piece in result {
+    @files.get((piece.longest.series, piece.longest.age)) is some(file)
+      and pool.has(file.text)
+      and pool.bytes(file.text) == piece.longest.text
+  }
+
   timeline.arrange(copies_in(pool, @files))
 }

@@ -15,6 +15,9 @@ pub table Gap  | reason: Str {
   cut_short    | "the piece before stops in the middle of a line, so its end may be missing"
 }
 
+// The line that stands for a gap, in a unit's tree and in what `read` prints.
+pub fn gap_line(reason: Str) -> Text { "--- GAP: {reason} ---\n" }
+
 // One generation. `members` are its copies, and `longest` is one of them.
 pub data Piece { longest: LogCopy, members: List<LogCopy>, gap_before: Gap? }
 

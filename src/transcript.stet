@@ -4,7 +4,7 @@ part proofs/transcript
 import printf
 import ./copies { LogCopy, whole_lines }
 import ./names
-import ./timeline { Gap, Piece }
+import ./timeline { Gap, Piece, gap_line }
 import ./versions
 
 pub type Part =
@@ -17,9 +17,9 @@ pub type Part =
 pub fn Part.print<E>(self, visit_names: [Text], add: fn([u8]) fails E) {
   match self {
     :text(text) => add(text)
-    :gap(gap) => add("--- GAP: {gap.reason} ---\n")
-    :version(1) => add("--- GAP: another copy lacks the last 1 line ---\n")
-    :version(lacking) => add("--- GAP: another copy lacks the last {lacking} lines ---\n")
+    :gap(gap) => add(gap_line(gap.reason))
+    :version(1) => add(gap_line("another copy lacks the last 1 line"))
+    :version(lacking) => add(gap_line("another copy lacks the last {lacking} lines"))
     :visit(visit) => add("--- VISIT: {printf.replace_control_chars(visit_names[visit])} ---\n")
   }
 }

@@ -7,16 +7,13 @@ spec fn has_all(files: Map<Text, Span>, earlier: Map<Text, Span>) -> Bool {
 
 proof fn still_shown(
   files: Map<Text, Span>,
-  pool: Pool,
   more_files: Map<Text, Span>,
-  later_pool: Pool,
+  pool: Pool,
   folder: Str,
   pieces: [Piece],
 ) {
-  require shows_log(files, pool, folder, pieces),
-    has_all(more_files, files),
-    later_pool.extends(pool)
-  claim shows_log(more_files, later_pool, folder, pieces)
+  require shows_log(files, pool, folder, pieces), has_all(more_files, files)
+  claim shows_log(more_files, pool, folder, pieces)
 
   unfold shows_log(files, pool, folder, pieces)
 }
