@@ -2,10 +2,10 @@
 import gzip
 import io
 import json
-import server/scenarios { main_host, read_file, read_file_bytes, run_command, write_file }
+import server/scenarios { main_host, read_file, run_command, write_file }
 import ./index { Index }
-import ./main
-import ./samples { files_below, lines }
+import ./machine { files_below, on_machine, snapshot }
+import ./samples { lines }
 
 type Few<T> = List<T> where it.size <= 4
 
@@ -44,7 +44,7 @@ test "a rotated file's lines are in its log, or it's named as one that can't be 
   visits: Few<Few<(Rotated, Packer)>>,
 ) with scenarios {
   set_time_limit(120s)
-  scenarios.run(main.main, autostart: false, () => {
+  on_machine(() => {
     write_file("in/u/first/p.log", "live\n")
     var packers = Map<Text, Packer>()
     for number, files in visits {
@@ -117,7 +117,7 @@ test "whatever a visit and its files are called, it's merged, and can be restore
   visits: Few<(VisitName, Words)>,
 ) with scenarios {
   set_time_limit(120s)
-  scenarios.run(main.main, autostart: false, () => {
+  on_machine(() => {
     var merged = List<(Text, List<Text>)>()
 
     // Each comes twice, with other lines, which reuses its name and makes a gap in each log.
@@ -169,17 +169,13 @@ fn copy_in(folder: Str, files: [DrawnFile]) {
   }
 }
 
-fn tree(folder: Str) -> List<(Text, List<u8>?)> {
-  files_below(folder).map(path => (Text(path.trim_prefix(folder)), read_file_bytes(path)))
-}
-
 test "a move leaves the history that the other visits would have made alone" (
   earlier: Few<Few<DrawnFile>>,
   misfiled: Few<DrawnFile>,
   later: Few<Few<DrawnFile>>,
 ) with scenarios {
   set_time_limit(120s)
-  scenarios.run(main.main, autostart: false, () => {
+  on_machine(() => {
     // A test only sees a linked file under one of its names.
     main_host().edit_disk((edit disk) => disk.supports_links = false)
     moved = "v{earlier.size}"
@@ -189,7 +185,7 @@ test "a move leaves the history that the other visits would have made alone" (
     }
 
     for folder in ["in", "rest"] { copy_in("{folder}/w/{moved}", misfiled) }
-    original = tree("in/u/{moved}")
+    original = snapshot("in/u/{moved}")
     expect run_command("merge in h").exit_code == 0
     alone = run_command("merge rest expected")
     expect alone.exit_code == 0
@@ -197,7 +193,7 @@ test "a move leaves the history that the other visits would have made alone" (
     logs = alone.stdout.cut_text("w/{moved}: ").0.lines().filter(line => not line.starts_with("u/"))
     result = run_command("restore h u {moved} out --move")
     expect result.exit_code == 0 and result.stdout.lines() == ["u/{moved}: moved out"] + logs
-    expect tree("out") == original and tree("h") == tree("expected")
+    expect snapshot("out") == original and snapshot("h") == snapshot("expected")
   })
 }
 
@@ -216,7 +212,7 @@ test "a visit that's restored under its name in status, whole or in part, is alr
   lost: DrawnPath,
 ) with scenarios {
   set_time_limit(120s)
-  scenarios.run(main.main, autostart: false, () => {
+  on_machine(() => {
     main_host().edit_disk((edit disk) => disk.supports_links = false)
     for number, (filed, files) in visits {
       copy_in("in/u/{filed.folder}", files)
@@ -230,7 +226,7 @@ test "a visit that's restored under its name in status, whole or in part, is alr
 
     text = read_file("h/u/index.json") else return
     names = json.decode_saved<Index>(text).visits.map(visit => visit.name)
-    before = tree("h")
+    before = snapshot("h")
     for name in names {
       shown = name.replace("\u{7}", "\u{FFFD}")
       for folder in Set.of([name, shown]) {
@@ -241,7 +237,7 @@ test "a visit that's restored under its name in status, whole or in part, is alr
         result = run_command("merge in h")
         expect result.exit_code == 0
           and result.stdout.starts_with("u/{shown}: already merged, removed\n")
-        expect files_below("in") == [] and tree("h") == before
+        expect files_below("in") == [] and snapshot("h") == before
       }
     }
   })

@@ -2,12 +2,8 @@
 import server/scenarios {
   CommandResult, check_concurrent, main_host, power_loss, read_file, run_command, write_file,
 }
-import ./main
-import ./samples { files_below, lines }
-
-const a = lines("a", 9)
-const b = lines("b", 9)
-const c = lines("c", 9)
+import ./machine { files_below, on_machine, printed, snapshot }
+import ./samples { a, b, c, lines }
 
 // v2 is merged first. v1 then renumbers the pieces, and v3 makes one longer.
 const visit_files: List<(Text, Text)> = [
@@ -26,7 +22,7 @@ fn copy_in(visit: Str) {
 }
 
 fn with_two_visits_waiting(scene: fn()) {
-  scenarios.run(main.main, autostart: false, () => {
+  on_machine(() => {
     copy_in("v2")
     expect run_command("merge in h").exit_code == 0
     copy_in("v1")
@@ -47,8 +43,6 @@ fn expect_nothing_lost(out: Str) {
   }
 }
 
-fn printed(stdout: Str) -> CommandResult { CommandResult { stdout } }
-
 const finished = """
   u/v1: 2 files
   u/v2: 2 files
@@ -68,8 +62,7 @@ test "whatever fails, no visit is lost, and the next merge finishes the work" wi
 
     expect run_command("merge in h").exit_code == 0
     power_loss()
-    paths = main_host().edit_disk((edit disk) => disk.files.keys())
-    expect not paths.any(path => path.starts_with("in/"))
+    expect files_below("in") == []
     expect_nothing_lost("second")
     expect run_command("status h").stdout == finished
   })
@@ -100,7 +93,7 @@ test "whatever fails for one unit, none of its files end up in the next one's hi
 
 test "whatever fails in the very first merge, no visit is lost" with scenarios {
   set_time_limit(300s)
-  scenarios.run(main.main, autostart: false, () => {
+  on_machine(() => {
     for visit in ["v1", "v2", "v3"] { copy_in(visit) }
     _ = simulate(() => run_command("merge in h"))
     expect run_command("merge in h").exit_code == 0
@@ -126,7 +119,7 @@ test "two commands at once act as if one ran after the other" with scenarios {
 test "a HISTORY that another merge is making a unit's history of gets one or the other, not both"
     with scenarios {
   set_time_limit(300s)
-  scenarios.run(main.main, autostart: false, () => {
+  on_machine(() => {
     write_file("in/u/v1/p.log", a)
     write_file("other/w/v1/p.log", b)
     (first, second) = each(("merge other h/u", "merge in h"), ("merge in h", "merge other h/u"))
@@ -141,11 +134,6 @@ fn with_two_units_merged(scene: fn()) {
     expect run_command("merge in h").exit_code == 0
     scene()
   })
-}
-
-// The paths below a folder, each with its file's text.
-fn texts_below(folder: Str) -> List<(Text, Text?)> {
-  files_below(folder).map(path => (Text(path.trim_prefix(folder)), read_file(path)))
 }
 
 test "whatever fails in a move, the visit is whole in OUT or the history is as it was"
@@ -165,21 +153,21 @@ test "whatever fails in a move, the visit is whole in OUT or the history is as i
       ("w", "v1", "u", finished),
     )
     expect run_command("restore h {unit} {visit} copy").exit_code == 0
-    other_files = texts_below("h/{other}")
+    other_files = snapshot("h/{other}")
 
     result = simulate(() => run_command("restore h {unit} {visit} out --move"))
     if each(true, false) { power_loss() }
-    expect texts_below("h/{other}") == other_files
+    expect snapshot("h/{other}") == other_files
     if result.exit_code == 2 { expect result.stdout == "" }
 
     status = run_command("status h")
     if status == printed(after) {
-      expect result.exit_code != 2 and texts_below("out") == texts_below("copy")
+      expect result.exit_code != 2 and snapshot("out") == snapshot("copy")
     } else {
       expect result.exit_code != 0 and status == printed(finished + status_of_w)
       expect run_command("restore h {unit} {visit} again --move").exit_code == 0
       power_loss()
-      expect texts_below("again") == texts_below("copy")
+      expect snapshot("again") == snapshot("copy")
       expect run_command("status h") == printed(after)
     }
   })

@@ -1,9 +1,9 @@
 // Takes the simulated unit's visits through the real main, as named files on a disk.
 import gzip
 import random
-import server/scenarios { CommandResult, main_host, read_file_bytes, run_command, write_file }
+import server/scenarios { main_host, run_command, write_file }
 import ./copies { LogCopy }
-import ./main
+import ./machine { files_below, on_machine, printed, snapshot }
 import ./plain_text { expected_text, whole_lines_of }
 import ./timeline
 import ./unit_model { expect_true_history, long_life, unit_after }
@@ -60,16 +60,6 @@ fn expected_files(all: [LogCopy]) -> List<(Text, List<u8>)> {
   files
 }
 
-fn files_below(folder: Str) -> List<(Text, List<u8>)> {
-  var files = List<(Text, List<u8>)>()
-  for path in main_host().edit_disk((edit disk) => disk.files.keys()).sorted() {
-    name = path.strip_prefix("{folder}/") else continue
-    files.push((name, read_file_bytes(path) else panic("it was listed")))
-  }
-
-  files
-}
-
 test "the saved history is the true one, and gives every visit back" (seed: u64) with scenarios {
   set_time_limit(120s)
   var rng = random.new(seed)
@@ -81,16 +71,16 @@ test "the saved history is the true one, and gives every visit back" (seed: u64)
   if not unit.has_lookalikes() { expect_true_history(unit) }
 
   all = unit.copies()
-  scenarios.run(main.main, autostart: false, () => {
+  on_machine(() => {
     // A test only sees a linked file under one of its names, so test/run.sh tries equal pieces.
     main_host().edit_disk((edit disk) => disk.supports_links = false)
     deliver_and_merge(all, style, edit rng)
-    expect files_below("h/u/logs/p.log") == expected_files(all)
+    expect snapshot("h/u/logs/p.log").files == Map.of_pairs(expected_files(all))
     expect files_below("in") == []
 
     for visit, files in all.group_by(found => found.visit) {
       expect run_command("restore h u v{visit} out{visit}").exit_code == 0
-      expect files_below("out{visit}") == files.map(found => file_of(found, style)).sorted()
+      expect snapshot("out{visit}").files == Map.of(files, found => file_of(found, style))
     }
   })
 }
@@ -109,10 +99,10 @@ test "the saved history reads as the rules say, and divides at any visit" (seed:
   all = unit.copies()
   whole = expected_text(timeline.arrange(all.filter(one => one.age > 0 or not one.text.is_empty())))
 
-  scenarios.run(main.main, autostart: false, () => {
+  on_machine(() => {
     deliver_and_merge(all, style, edit rng)
-    before = files_below("h")
-    expect run_command("read h u p.log") == CommandResult { stdout: whole }
+    before = snapshot("h")
+    expect run_command("read h u p.log") == printed(whole)
 
     for visit, files in all.group_by(found => found.visit) {
       (until, after) = (
@@ -129,14 +119,14 @@ test "the saved history reads as the rules say, and divides at any visit" (seed:
       expect until.stdout.ends_with("--- VISIT: v{visit} ---\n")
 
       // Each line is there at least as often as one of the visit's files had it.
-      printed = whole_lines_of(until.stdout)
+      shown = whole_lines_of(until.stdout)
       for lines in files.map(found => whole_lines_of(found.text)) {
         for line in Set.of(lines) {
-          expect printed.count(one => one == line) >= lines.count(one => one == line)
+          expect shown.count(one => one == line) >= lines.count(one => one == line)
         }
       }
     }
 
-    expect files_below("h") == before
+    expect snapshot("h") == before
   })
 }

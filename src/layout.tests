@@ -1,6 +1,6 @@
 import gzip
 import ./history { Contents }
-import ./samples { folder_with, lines }
+import ./samples { a, b, c, folder_with, gap_mark, lines, name_at }
 
 fn history_of(visits: [(Text, Contents)]) -> History {
   var history = History {}
@@ -15,9 +15,6 @@ fn tree_of(visits: [(Text, Contents)]) -> Map<Text, Text> {
   for path, span in layout.files { tree[path] = history.pool.bytes(span).utf8_lossy() }
   tree
 }
-
-const a = lines("a", 9)
-const b = lines("b", 9)
 
 test "each log gets its pieces, and other files are stored once" {
   tree = tree_of([
@@ -71,7 +68,7 @@ test "a gap's mark stands between the pieces, on a line of its own" {
 test "visits that were filed under one name go in the order that they arrived" {
   (first, second) = each((a, b), (b, a))
   tree = tree_of([("v", folder_with([("p.log", first)])), ("v", folder_with([("p.log", second)]))])
-  expect tree.values() == [first, mark(:unjoined, true).utf8_lossy(), second]
+  expect tree.values() == [first, gap_mark(:unjoined), second]
 }
 
 test "of two copies with one age, the shorter is stored apart" {
@@ -81,14 +78,14 @@ test "of two copies with one age, the shorter is stored apart" {
 
 test "two different files with one age are both in the log, and neither is given that place" {
   files = folder_with([("p.log.2", a), ("p.1.log", "x\n"), ("p.log.1", "y\n"), ("p.log", b)])
-  (missing, unjoined) = (mark(:file_missing, true).utf8_lossy(), mark(:unjoined, true).utf8_lossy())
+  (missing, unjoined) = (gap_mark(:file_missing), gap_mark(:unjoined))
   expect tree_of([("v", files)]).values() == [a, missing, b, unjoined, "x\n", unjoined, "y\n"]
 }
 
 test "a file whose number is in doubt isn't folded into another file of its visit" {
   banner = lines("boot", 4)
   files = folder_with([("p.1.log", b), ("p.log.1", banner), ("p.log", banner + a)])
-  unjoined = mark(:unjoined, true).utf8_lossy()
+  unjoined = gap_mark(:unjoined)
   expect tree_of([("v", files)]).values() == [banner + a, unjoined, b, unjoined, banner]
 }
 
@@ -110,7 +107,7 @@ test "a compressed file that can't be unpacked is stored, and leaves a gap" {
   expect tree_of([("v", folder_with([("p.log.2", a), ("p.log.1.gz", "cut"), ("p.log", b)]))])
     == Map.of_pairs([
       ("logs/p.log/000001.log", a),
-      ("logs/p.log/000002.gap", "--- GAP: {Gap.file_missing.reason} ---\n"),
+      ("logs/p.log/000002.gap", gap_mark(:file_missing)),
       ("logs/p.log/000003.log", b),
       ("other/v/p.log.1.gz", "cut"),
     ])
@@ -189,7 +186,6 @@ fn log_names(visits: [(Text, Contents)]) -> List<Text> {
 }
 
 test "files that the unit moved to old/ stay in their log" {
-  c = lines("c", 9)
   tree = tree_of([
     ("v1", folder_with([("p.log", lines("b", 4)), ("old/p.log.1", a)])),
     ("v2", folder_with([("p.log", c), ("old/p.log.1", b), ("old/p.log.2", a)])),
@@ -211,7 +207,7 @@ test "a folder that was copied twice is one log, whose gap is marked" {
 
   expect tree == Map.of_pairs([
     ("logs/p.log/000001.log", a),
-    ("logs/p.log/000002.gap", mark(:unjoined, true).utf8_lossy()),
+    ("logs/p.log/000002.gap", gap_mark(:unjoined)),
     ("logs/p.log/000003.log", b),
     ("other/v2/log/p.log", lines("a", 6)),
   ])
@@ -273,10 +269,6 @@ table Place | folder: Str {
 }
 
 type Age = Int where 0 <= it <= 2
-
-fn name_at(age: Age) -> Text {
-  if age == 0 { "p.log" } else { "p.log.{age}" }
-}
 
 fn logs_of(visits: [(Text, Contents)]) -> Map<Text, Text> {
   var tree = tree_of(visits)
@@ -370,11 +362,15 @@ test "each dated file is a log of its own" {
   ])
 }
 
-type Number = Int where 0 <= it <= 2
+table Rotation | suffix: Str {
+  live         | ""
+  zero         | ".0"
+  first        | ".1"
+  second       | ".2"
+}
 
-// Each visit has a file of each log under some numbers, or under none if it's live.
 test "a log that's told apart has the history that it would have alone" (
-  drawn: List<(Map<Number?, Wording>, Map<Number?, Wording>)>,
+  drawn: List<(Map<Rotation, Wording>, Map<Rotation, Wording>)>,
 ) {
   // Twins that differ show that the logs are separate, and say nothing of how they're numbered.
   var alone: List<(Text, Contents)> = [("a", folder_with([("e.log.9", a)]))]
@@ -384,13 +380,13 @@ test "a log that's told apart has the history that it would have alone" (
 
   for visit, (panel, modem) in drawn {
     var own = Contents {}, both = Contents {}
-    for number, wording in panel {
-      own.files[e_log(number)] = copy wording.text.bytes
-      both.files["log/panel/{e_log(number)}"] = copy wording.text.bytes
+    for rotation, wording in panel {
+      own.files["e.log{rotation.suffix}"] = copy wording.text.bytes
+      both.files["log/panel/e.log{rotation.suffix}"] = copy wording.text.bytes
     }
 
-    for number, wording in modem {
-      both.files["log/modem/{e_log(number)}"] = copy wording.text.bytes
+    for rotation, wording in modem {
+      both.files["log/modem/e.log{rotation.suffix}"] = copy wording.text.bytes
     }
 
     alone.push(("v{visit}", own))
@@ -400,8 +396,4 @@ test "a log that's told apart has the history that it would have alone" (
   var panel_log = logs_of(each(together, together.reversed()))
   panel_log.retain((path, _) => path.starts_with("logs/panel/"))
   expect panel_log.values() == logs_of(alone).values()
-}
-
-fn e_log(number: Number?) -> Text {
-  if number is some(digit) { "e.log.{digit}" } else { "e.log" }
 }

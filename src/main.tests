@@ -2,36 +2,23 @@
 import file_details
 import gzip
 import io
-import server/scenarios {
-  CommandResult, main_host, read_file, read_file_bytes, run_command, write_file,
-}
 import system
+import server/scenarios { CommandResult, main_host, read_file, run_command, write_file }
 import ./index { checksum }
-import ./samples { files_below, lines }
+import ./machine { failure, files_below, on_machine, printed, snapshot }
+import ./samples { a, b, c, d, gap_mark, lines, name_at }
 import ./timeline { Gap }
-
-const a = lines("a", 9)
-const b = lines("b", 9)
-const c = lines("c", 9)
-const d = lines("d", 9)
-
-fn on_machine(scene: fn()) { scenarios.run(main, autostart: false, scene) }
 
 // Copies in a visit to the unit u. `logs` are the files of p.log, oldest first.
 fn add_visit(name: Str, logs: [Text]) {
   for at, text in logs {
-    age = logs.size - 1 - at
-    write_file(if age == 0 { "in/u/{name}/p.log" } else { "in/u/{name}/p.log.{age}" }, text)
+    write_file("in/u/{name}/{name_at(logs.size - 1 - at)}", text)
   }
 }
 
 // What `cat h/u/logs/p.log/*` prints.
 fn whole_log() -> Text {
   files_below("h/u/logs/p.log").map(path => read_file(path) else panic("it was listed")).join("")
-}
-
-fn trouble(exit_code: Int, message: Str) -> CommandResult {
-  CommandResult { exit_code, stderr: "loghistory: {message}\n" }
 }
 
 test "a late visit closes a gap" with scenarios {
@@ -48,7 +35,7 @@ test "a late visit closes a gap" with scenarios {
         """,
     }
 
-    expect whole_log() == a + lines("b", 5) + "--- GAP: {Gap.unjoined.reason} ---\n" + c + d
+    expect whole_log() == a + lines("b", 5) + gap_mark(:unjoined) + c + d
 
     add_visit("v2", [b, lines("c", 4)])
     expect run_command("merge in h").stdout.ends_with("4 pieces, 144 bytes and 0 gaps\n")
@@ -60,7 +47,7 @@ test "a late visit closes a gap" with scenarios {
 test "a late visit undoes a join that rested on a banner" with scenarios {
   on_machine(() => {
     banner = lines("boot", 6)
-    mark = "--- GAP: {Gap.unjoined.reason} ---\n"
+    mark = gap_mark(:unjoined)
     add_visit("v1", [banner])
     add_visit("v2", [banner + a])
     expect run_command("merge in h").exit_code == 0
@@ -93,7 +80,7 @@ test "hidden folders, and folders with no log, aren't visits" with scenarios {
   on_machine(() => {
     write_file("in/u/.copying/p.log", a)
     write_file("in/u/photos/roof.jpg", "jpeg")
-    expect run_command("merge in h") == trouble(1, "u/photos wasn't merged: it has no log in it")
+    expect run_command("merge in h") == failure(1, "u/photos wasn't merged: it has no log in it")
     expect files_below("in").size == 2 and files_below("h") == []
   })
 }
@@ -102,16 +89,16 @@ test "mistaken folders are refused" with scenarios {
   on_machine(() => {
     add_visit("v1", [a])
     expect run_command("merge in/u h")
-      == trouble(1, "v1/p.log wasn't merged: it isn't in a visit folder")
-    expect run_command("merge x h") == trouble(2, "\"x\": no such file or folder")
+      == failure(1, "v1/p.log wasn't merged: it isn't in a visit folder")
+    expect run_command("merge x h") == failure(2, "\"x\": no such file or folder")
     expect run_command("merge in in/h")
-      == trouble(2, "\"in/h\": the history has to be apart from the visits")
+      == failure(2, "\"in/h\": the history has to be apart from the visits")
     expect run_command("merge in/u in")
-      == trouble(2, "\"in\": the history has to be apart from the visits")
+      == failure(2, "\"in\": the history has to be apart from the visits")
 
     expect run_command("merge in h").exit_code == 0
     expect run_command("merge h in")
-      == trouble(1, "u wasn't merged: \"h/u\": a history, and not a folder of visits")
+      == failure(1, "u wasn't merged: \"h/u\": a history, and not a folder of visits")
     expect whole_log() == a
   })
 }
@@ -122,8 +109,8 @@ test "a history isn't taken for visits when the command names a unit in it, or i
     add_visit("v1", [a, b])
     expect run_command("merge in office/h").exit_code == 0
     expect run_command("merge office/h/u elsewhere")
-      == trouble(2, "\"office/h/u\": part of a history, and not a folder of visits")
-    expect run_command("merge office elsewhere") == trouble(
+      == failure(2, "\"office/h/u\": part of a history, and not a folder of visits")
+    expect run_command("merge office elsewhere") == failure(
       1,
       "h/u wasn't merged: \"office/h/u/index.sha256\": part of a history, and not of a visit",
     )
@@ -132,7 +119,7 @@ test "a history isn't taken for visits when the command names a unit in it, or i
 }
 
 fn inside_a_history(path: Str) -> CommandResult {
-  trouble(2, "\"{path}\": part of a history, and not a folder of units")
+  failure(2, "\"{path}\": part of a history, and not a folder of units")
 }
 
 test "a unit's history isn't taken for HISTORY" with scenarios {
@@ -174,20 +161,14 @@ test "whichever folder is named as the visits, a history in it or around it is l
     }
 
     expect run_command("merge in disk/backups/office/h").exit_code == 0
-    before = files_below("disk").map(path => (path, read_file_bytes(path)))
+    before = snapshot("disk")
 
     named = each(folders_from("disk"))
     exit_code = run_command("merge {named} elsewhere").exit_code
-    expect files_below("disk").map(path => (path, read_file_bytes(path))) == before
+    expect snapshot("disk") == before
     expect files_below("elsewhere") == []
     expect exit_code == if named.starts_with("disk/backups/office/h/u") { 2 } else { 1 }
   })
-}
-
-// Everything below the working folder, with the bytes of each file.
-fn whole_disk() -> List<(Text, List<u8>?)> {
-  paths = main_host().run_function(() => io.walk(".", enter: _ => true).map(entry => entry.name))
-  paths.map(path => (path, read_file_bytes(path)))
 }
 
 test "however HISTORY leads into a unit's history, the merge is refused and changes nothing"
@@ -200,7 +181,7 @@ test "however HISTORY leads into a unit's history, the merge is refused and chan
 
     part = each(folders_from("h")[1..] + files_below("h"))
     main_host().run_function(() => file_details.make_symlink(system.any_path(part), "link"))
-    before = whole_disk()
+    before = snapshot(".")
     for start in [part, "/here/{part}", "./in/../{part}", "link"] {
       for end in ["", "/", "/new", "/new/.", "//new/./deeper/"] {
         result = run_command("merge in {start}{end}")
@@ -220,7 +201,7 @@ test "however HISTORY leads into a unit's history, the merge is refused and chan
 
     expect run_command("merge in {part} --keep") == inside_a_history(part)
     expect run_command("merge h {part}") == inside_a_history(part)
-    expect whole_disk() == before
+    expect snapshot(".") == before
   })
 }
 
@@ -247,10 +228,10 @@ test "a visit is restored as it was, though its files have grown since" with sce
     expect read_file("out/p.log") == "b 0\nb" and read_file("out/p.log.1") == a
     expect read_file("out/etc/unit.conf") == "id=7"
 
-    expect run_command("restore h u v2 out") == trouble(2, "\"out\": it already exists")
-    expect run_command("restore h u v2 h/u/x") == trouble(2, "\"h/u/x\": inside the history")
-    expect run_command("restore h u v3 x") == trouble(2, "\"u/v3\": no such visit in the history")
-    expect run_command("restore h w v1 x") == trouble(2, "\"w/v1\": no such visit in the history")
+    expect run_command("restore h u v2 out") == failure(2, "\"out\": it already exists")
+    expect run_command("restore h u v2 h/u/x") == failure(2, "\"h/u/x\": inside the history")
+    expect run_command("restore h u v3 x") == failure(2, "\"u/v3\": no such visit in the history")
+    expect run_command("restore h w v1 x") == failure(2, "\"w/v1\": no such visit in the history")
   })
 }
 
@@ -265,8 +246,8 @@ test "status finds damage, which only costs the visits that needed that file" wi
 
     write_file("h/u/logs/p.log/000001.log", d)
     damage = "\"h/u/logs/p.log/000001.log\": damaged or edited since it was saved"
-    expect run_command("status h") == trouble(1, "u didn't pass its check: {damage}")
-    expect run_command("restore h u v1 out") == trouble(2, damage)
+    expect run_command("status h") == failure(1, "u didn't pass its check: {damage}")
+    expect run_command("restore h u v1 out") == failure(2, damage)
     expect run_command("restore h u v2 out") == CommandResult {}
   })
 }
@@ -291,7 +272,7 @@ test "a visit with a number in its name is known when it's restored and filed ag
       expect run_command("merge in h").exit_code == 0
     }
 
-    before = whole_disk()
+    before = snapshot(".")
     expect run_command("restore h u v1~2 in/u/v1~2") == CommandResult {}
     expect run_command("merge in h") == CommandResult {
       stdout: """
@@ -302,7 +283,7 @@ test "a visit with a number in its name is known when it's restored and filed ag
         """,
     }
 
-    expect whole_disk() == before
+    expect snapshot(".") == before
   })
 }
 
@@ -315,7 +296,7 @@ test "under such a name, a folder with something new is another visit, if it has
     }
 
     write_file("in/u/v1~2/roof.jpg", "jpeg")
-    expect run_command("merge in h") == trouble(1, "u/v1~2 wasn't merged: it has no log in it")
+    expect run_command("merge in h") == failure(1, "u/v1~2 wasn't merged: it has no log in it")
     add_visit("v1~2", [b])
     expect run_command("merge in h").stdout.starts_with("u/v1~2: merged as v1~2~2, removed\n")
   })
@@ -343,8 +324,8 @@ test "a rotated file that can't be unpacked is named, by merge and by status" wi
       u: v1/p.log.3.xz can't be unpacked, so its lines may be missing
 
       """
-    expect run_command("merge in h") == CommandResult { stdout: "u/v1: merged, removed\n{logs}" }
-    expect run_command("status h") == CommandResult { stdout: "u/v1: 5 files\n{logs}" }
+    expect run_command("merge in h") == printed("u/v1: merged, removed\n{logs}")
+    expect run_command("status h") == printed("u/v1: 5 files\n{logs}")
   })
 }
 
@@ -391,7 +372,7 @@ test "status names a unit that's a link, and goes on with the rest" with scenari
     expect run_command("merge in h").exit_code == 0
     move_and_link("h/u", "/here/moved")
     expect run_command("status h") == CommandResult {
-      ..trouble(1, "u didn't pass its check: \"h/u\": it's a symbolic link, which isn't followed"),
+      ..failure(1, "u didn't pass its check: \"h/u\": it's a symbolic link, which isn't followed"),
       stdout: "w/v1: 1 file\nw: p.log has 1 piece, 36 bytes and 0 gaps\n",
     }
   })
@@ -417,7 +398,7 @@ test "whatever part of a history becomes a link, and wherever that leads, status
     expect checked.stderr.starts_with("loghistory: u didn't pass its check: ")
 
     reason = checked.stderr.trim_prefix("loghistory: u didn't pass its check: ").trim_end()
-    expect run_command("read h u p.log") == trouble(2, reason)
+    expect run_command("read h u p.log") == failure(2, reason)
   })
 }
 
@@ -536,7 +517,7 @@ test "read refuses a log of an older history that today's rules would change" wi
     write_older_history()
     reason = "an earlier version saved it by other rules; merge a visit for this unit first"
     log = each("p.log", "old/p.log")
-    expect run_command("read h u {log}") == trouble(2, "\"u/{log}\": {reason}")
+    expect run_command("read h u {log}") == failure(2, "\"u/{log}\": {reason}")
   })
 }
 

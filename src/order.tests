@@ -3,7 +3,7 @@
 import random
 import ./history { Contents, History }
 import ./logs
-import ./samples { lines }
+import ./samples { lines, name_at }
 
 // A file of the visit v0, v1 and so on. If it's spoiled, no other file has its lines.
 data DrawnFile { visit: Int, age: Int, generation: Int, is_spoiled: Bool }
@@ -36,7 +36,7 @@ fn pieces_of(files: [DrawnFile], edit rng: random.Rng) -> List<List<DrawnFile>> 
     var contents = Contents {}
     for DrawnFile { visit, age, generation, is_spoiled } in own {
       text = lines(if is_spoiled { "v{visit} {age}" } else { "g{generation}" }, 4)
-      contents.files[if age == 0 { "p.log" } else { "p.log.{age}" }] = text.into_bytes()
+      contents.files[name_at(age)] = text.into_bytes()
     }
 
     _ = history.admit("v{own[0].visit}", contents)

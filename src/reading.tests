@@ -1,39 +1,23 @@
 // These tests run the real read command on a simulated machine.
 import gzip
 import server/scenarios { CommandResult, run_command, write_file }
-import ./main
-import ./samples { lines }
+import ./machine { after_merging, failure, printed }
+import ./samples { gap_mark, lacks, lines, visit_mark }
 import ./timeline { Gap }
 
 const a = lines("a", 4)
 const b = lines("b", 4)
-const unjoined = "--- GAP: {Gap.unjoined.reason} ---\n"
-
-// Merges these files, whose paths are below the folder of visits, into the history h.
-fn after_merging(files: [(Text, Text)], scene: fn()) {
-  scenarios.run(main.main, autostart: false, () => {
-    for (path, text) in files { write_file("in/{path}", text) }
-    expect run_command("merge in h").exit_code == 0
-    scene()
-  })
-}
-
-fn mark(visit: Str) -> Text { "--- VISIT: {visit} ---\n" }
-
-fn refusal(message: Str) -> CommandResult {
-  CommandResult { exit_code: 2, stderr: "loghistory: {message}\n" }
-}
+const unjoined = gap_mark(:unjoined)
 
 test "the pieces and gaps come in order, and a line that was cut short is ended" with scenarios {
   after_merging([("u/v1/p.log.1", a), ("u/v1/p.log", "x\r\ny"), ("u/v2/p.log", "z")], () => {
-    expect run_command("read h u p.log")
-      == CommandResult { stdout: "{a}x\r\n{mark("v1")}y\n{unjoined}z\n" }
+    expect run_command("read h u p.log") == printed("{a}x\r\n{visit_mark("v1")}y\n{unjoined}z\n")
   })
 }
 
 test "an empty piece adds no line" with scenarios {
   after_merging([("u/v1/p.log.1", ""), ("u/v2/p.log", "z")], () => {
-    expect run_command("read h u p.log") == CommandResult { stdout: "{unjoined}z\n" }
+    expect run_command("read h u p.log") == printed("{unjoined}z\n")
   })
 }
 
@@ -44,8 +28,8 @@ test "marks at one place come in the order of status, and not of arrival" with s
     write_file("in/u/v1\n/p.log", a)
     expect run_command("merge in h").exit_code == 0
 
-    marks = ["v1\u{FFFD}", "v2", "v10", "v10~2"].map(visit => mark(visit)).join("")
-    expect run_command("read h u p.log") == CommandResult { stdout: "{a}{marks}x\n" }
+    marks = ["v1\u{FFFD}", "v2", "v10", "v10~2"].map(visit => visit_mark(visit)).join("")
+    expect run_command("read h u p.log") == printed("{a}{marks}x\n")
   })
 }
 
@@ -60,7 +44,7 @@ test "a packed file's lines count, in the piece that the merge joined it to" wit
       write_file("in/u/v3/p.log.3.gz", gzip.compress("ok\nok\n"))
       expect run_command("merge in h").exit_code == 0
       expect run_command("read h u p.log")
-        == CommandResult { stdout: "ok\nok\n{a}{mark("v3")}ok\n{mark("v2")}ok\n{mark("v1")}" }
+        == printed("ok\nok\n{a}{visit_mark("v3")}ok\n{visit_mark("v2")}ok\n{visit_mark("v1")}")
     },
   )
 }
@@ -99,10 +83,10 @@ const four_visits: List<(Text, Text)> = [
 test "a range runs from after one mark to after another, and has the same warnings" with scenarios {
   after_merging(four_visits, () => {
     (range, stdout) = each(
-      ("--until v1", a + mark("v1")),
-      ("--after v2", "{mark("v3")}{unjoined}z\n"),
-      ("--after v1 --until v2", b + mark("v2")),
-      ("--until v3 --after v2", mark("v3")),
+      ("--until v1", a + visit_mark("v1")),
+      ("--after v2", "{visit_mark("v3")}{unjoined}z\n"),
+      ("--after v1 --until v2", b + visit_mark("v2")),
+      ("--until v3 --after v2", visit_mark("v3")),
       ("--after v2 --until v2", ""),
     )
 
@@ -121,7 +105,7 @@ test "a range needs its marks, in order, or not even a warning is printed" with 
       ("--after v3 --until v2", "\"v2\": its mark comes before that of --after"),
     )
 
-    expect run_command("read h u p.log {range}") == refusal(message)
+    expect run_command("read h u p.log {range}") == failure(2, message)
   })
 }
 
@@ -145,8 +129,9 @@ test "an unknown log is refused with a list of the unit's logs" with scenarios {
   after_merging(files, () => {
     log = each("e.log", "q.log")
     expect run_command("read h u {log}")
-      == refusal("\"u/{log}\": no such log; the unit has modem/e.log, panel/e.log")
-    expect run_command("read h w p.log") == refusal("\"w/p.log\": no such log; the unit has none")
+      == failure(2, "\"u/{log}\": no such log; the unit has modem/e.log, panel/e.log")
+    expect run_command("read h w p.log")
+      == failure(2, "\"w/p.log\": no such log; the unit has none")
   })
 }
 
@@ -158,7 +143,7 @@ test "a unit that's damaged isn't read, even if the log itself is whole" with sc
     )
 
     write_file(path, "changed")
-    expect run_command("read h u p.log") == refusal("\"{path}\": {reason}")
+    expect run_command("read h u p.log") == failure(2, "\"{path}\": {reason}")
   })
 }
 
@@ -194,32 +179,30 @@ const three_units: List<(Text, Text)> = [
 ]
 
 fn expect_text(command: Str, parts: [Text]) {
-  expect run_command(command) == CommandResult { stdout: parts.join("") }
+  expect run_command(command) == printed(parts.join(""))
 }
-
-fn lacks(count: Str) -> Text { "--- GAP: another copy lacks the last {count} ---\n" }
 
 test "a log reads as one text, dated by its visits" with scenarios {
   after_merging(three_units, () => {
     expect run_command("read h u p.log") == CommandResult {
-      stdout: "a1\na2\na3\na4\n{mark("v1")}a5\na6\nb1\nb2\n{mark("v2")}{mark("v3")}"
-        + "{unjoined}z1\nz2\n{mark("v10")}z\n",
+      stdout: "a1\na2\na3\na4\n{visit_mark("v1")}a5\na6\nb1\nb2\n{visit_mark("v2")}{visit_mark("v3")}"
+        + "{unjoined}z1\nz2\n{visit_mark("v10")}z\n",
       stderr: "u: v10/p.log.1.xz can't be unpacked, so its lines may be missing\n",
     }
 
     expect run_command("read h u p.log --after v3 --until v2")
-      == refusal("\"v2\": its mark comes before that of --after")
+      == failure(2, "\"v2\": its mark comes before that of --after")
   })
 }
 
 test "the lines that versions share are printed once" with scenarios {
   after_merging(three_units, () => {
-    second = "{lacks("1 line")}b5\nb6\nx2\n{mark("v2")}"
+    second = "{lacks("1 line")}b5\nb6\nx2\n{visit_mark("v2")}"
     expect_text("read h w p.log --after v1 --until v2", [second])
     expect_text("read h w p.log", [
-      "a1\na2\na3\na4\nb1\nb2\nb3\nb4\nx1\n{mark("v1")}",
+      "a1\na2\na3\na4\nb1\nb2\nb3\nb4\nx1\n{visit_mark("v1")}",
       second,
-      "x\n{lacks("2 lines")}b7\nc1\n{mark("v3")}",
+      "x\n{lacks("2 lines")}b7\nc1\n{visit_mark("v3")}",
     ])
   })
 }
@@ -227,14 +210,18 @@ test "the lines that versions share are printed once" with scenarios {
 test "a banner that the unit repeated is printed each time" with scenarios {
   after_merging(three_units, () => {
     expect_text("read h y p.log", [
-      "s1\ns2\ns3\ns4\na1\na2\na3\na4\ns1\ns2\ns3\ns4\nx1\n{mark("v1")}",
+      "s1\ns2\ns3\ns4\na1\na2\na3\na4\ns1\ns2\ns3\ns4\nx1\n{visit_mark("v1")}",
       "--- GAP: two visits have different contents for one file, so both are kept ---\n",
-      "s1\ns2\ns3\ns4\ny1\n{mark("v2")}",
+      "s1\ns2\ns3\ns4\ny1\n{visit_mark("v2")}",
     ])
 
-    expect_text("read h y boot.log --after v1", [unjoined, "k1\nk2\nk3\nk4\ncloudy\n", mark("v2")])
+    expect_text("read h y boot.log --after v1", [
+      unjoined,
+      "k1\nk2\nk3\nk4\ncloudy\n",
+      visit_mark("v2"),
+    ])
     expect run_command("read h y power.log")
-      == refusal("\"y/power.log\": no such log; the unit has boot.log, p.log")
+      == failure(2, "\"y/power.log\": no such log; the unit has boot.log, p.log")
   })
 }
 
@@ -261,12 +248,12 @@ test "a live file after a damaged or missing one doesn't hide a later visit's li
   ]
 
   after_merging(files, () => {
-    until = seq(1, 8) + unjoined + seq(9, 10) + mark("v1")
-    after = unjoined + seq(9, 16) + mark("v2")
+    until = seq(1, 8) + unjoined + seq(9, 10) + visit_mark("v1")
+    after = unjoined + seq(9, 16) + visit_mark("v2")
     stderr = "u: v1/p.log.1.gz can't be unpacked, so its lines may be missing\n"
     expect run_command("read h u p.log --after v1") == CommandResult { stdout: after, stderr }
     expect run_command("read h u p.log") == CommandResult { stdout: until + after, stderr }
-    expect_text("read h w p.log", [until, unjoined, seq(9, 11), mark("v2")])
+    expect_text("read h w p.log", [until, unjoined, seq(9, 11), visit_mark("v2")])
 
     expect run_command("status h").stdout == """
       u/v1: 3 files
@@ -295,7 +282,7 @@ test "another log's .0 puts no gap in a log" with scenarios {
   ]
 
   after_merging(files, () => {
-    expect_text("read h u panel/e.log", [seq(11, 16), mark("v1"), "17\n", mark("v2")])
+    expect_text("read h u panel/e.log", [seq(11, 16), visit_mark("v1"), "17\n", visit_mark("v2")])
     expect_text("status h", [
       "u/v1: 4 files\nu/v2: 2 files\n",
       "u: modem/e.log has 2 pieces, 16 bytes and 0 gaps\n",

@@ -2,43 +2,12 @@
 import file_details
 import gzip
 import io
-import server/scenarios {
-  CommandResult, main_host, read_file, read_file_bytes, run_command, write_file,
-}
-import ./main
-import ./samples { files_below, lines }
+import server/scenarios { CommandResult, main_host, read_file, run_command, write_file }
+import ./machine { after_merging, failure, files_below, merge_files, on_machine, printed, snapshot }
+import ./samples { a, b, c, lines }
 import ./timeline { Gap }
 
-const a = lines("a", 9)
-const b = lines("b", 9)
-const c = lines("c", 9)
-
-// Merges these files, whose paths are below the folder of visits, into the history h.
-fn merge_files(files: [(Text, Text)]) -> Text {
-  for (path, text) in files { write_file("v/{path}", text) }
-  result = run_command("merge v h")
-  expect result.exit_code == 0
-  result.stdout
-}
-
-fn after_merging(files: [(Text, Text)], scene: fn()) {
-  scenarios.run(main.main, autostart: false, () => {
-    _ = merge_files(files)
-    scene()
-  })
-}
-
-fn printed(stdout: Text) -> CommandResult { CommandResult { stdout } }
-
-fn refusal(message: Str) -> CommandResult {
-  CommandResult { exit_code: 2, stderr: "loghistory: {message}\n" }
-}
-
 fn exists(path: Path) -> Bool { main_host().run_function(() => io.exists(path)) }
-
-fn snapshot(folder: Str) -> List<(Text, List<u8>?)> {
-  files_below(folder).map(path => (path, read_file_bytes(path)))
-}
 
 test "a misfiled visit is moved to its own unit, with all that it brought" with scenarios {
   files: List<(Text, Text)> = [
@@ -63,8 +32,8 @@ test "a misfiled visit is moved to its own unit, with all that it brought" with 
 
   after_merging(files, () => {
     expect run_command("status h").stdout.contains("u: p.log has 3 pieces, 48 bytes and 1 gap\n")
-    expect run_command("restore h u v2 v/w --move") == refusal("\"v/w\": it already exists")
-    expect run_command("restore h u v2 v/w/v2 --move") == printed("u/v2: moved out\n{logs_of_u}")
+    expect run_command("restore h u v2 in/w --move") == failure(2, "\"in/w\": it already exists")
+    expect run_command("restore h u v2 in/w/v2 --move") == printed("u/v2: moved out\n{logs_of_u}")
     expect files_below("h/u") == [
       "h/u/index.json",
       "h/u/index.sha256",
@@ -73,12 +42,12 @@ test "a misfiled visit is moved to its own unit, with all that it brought" with 
     ]
     expect run_command("read h u p.log")
       == printed("a1\na2\na3\na4\n--- VISIT: v1 ---\na5\na6\nb1\nb2\nb3\nb4\n--- VISIT: v3 ---\n")
-    expect run_command("merge v h") == printed("w/v2: merged, removed\n{logs_of_w}")
+    expect run_command("merge in h") == printed("w/v2: merged, removed\n{logs_of_w}")
 
     expect run_command("restore h x v1 out --move") == printed("x/v1: moved out\n")
     expect not exists("h/x") and read_file("out/p.log") == "x1\nx2\nx3\nx4\n"
     expect run_command("restore h u v2 again --move")
-      == refusal("\"u/v2\": no such visit in the history")
+      == failure(2, "\"u/v2\": no such visit in the history")
     expect run_command("status h")
       == printed("u/v1: 1 file\nu/v3: 2 files\n{logs_of_u}w/v1: 1 file\nw/v2: 4 files\n{logs_of_w}")
   })
@@ -104,10 +73,10 @@ test "the lines that only it had go from a piece, and a gap that it closed opens
 }
 
 test "a file that was stored once, under the moved visit, stays for the others" with scenarios {
-  scenarios.run(main.main, autostart: false, () => {
+  on_machine(() => {
     for visit in ["v1", "v2"] {
-      write_file("v/u/{visit}/p.log.1.gz", gzip.compress(a))
-      write_file("v/u/{visit}/unit.conf", "id=7")
+      write_file("in/u/{visit}/p.log.1.gz", gzip.compress(a))
+      write_file("in/u/{visit}/unit.conf", "id=7")
     }
 
     _ = merge_files([])
@@ -131,7 +100,7 @@ test "other visits keep their names, and a moved one is new when it's filed agai
     expect merge_files([("u/v1/p.log", b)]).starts_with("u/v1: merged as v1~2, removed\n")
     before = run_command("read h u p.log")
 
-    expect run_command("restore h u v1 v/u/v1 --move").exit_code == 0
+    expect run_command("restore h u v1 in/u/v1 --move").exit_code == 0
     expect run_command("status h")
       == printed("u/v1~2: 1 file\nu: p.log has 1 piece, 36 bytes and 0 gaps\n")
     expect merge_files([]).starts_with("u/v1: merged, removed\n")
@@ -155,8 +124,8 @@ test "what restore refuses is refused in the same words, and nothing is changed"
         "h u v9 out",
         "h y v1 out",
         "missing u v1 out",
-        "h u v1 v",
-        "h w v1 v",
+        "h u v1 in",
+        "h w v1 in",
         "h u v1 nowhere/out",
         "h u v1 h/w/out",
         "h x v1 out",
@@ -180,7 +149,8 @@ test "a move also needs the rest of the unit's history to be sound" with scenari
     )
     write_file("h/{unit}/{path}", "mine")
     before = snapshot("h")
-    expect run_command("restore h {unit} v1 out --move") == refusal("\"h/{unit}/{path}\": {reason}")
+    expect run_command("restore h {unit} v1 out --move")
+      == failure(2, "\"h/{unit}/{path}\": {reason}")
     expect snapshot("h") == before and not exists("out")
     expect run_command("restore h {unit} v1 out") == CommandResult {}
   })
@@ -197,7 +167,7 @@ test "a tree that isn't one of the history's units isn't changed" with scenarios
     before = snapshot("office")
     (history, unit) = each(("office", "h/u"), ("office/h", ".loghistory-draft"))
     expect run_command("restore {history} {unit} v1 out --move")
-      == refusal("\"{unit}\": no such unit in the history")
+      == failure(2, "\"{unit}\": no such unit in the history")
     expect snapshot("office") == before and not exists("out")
   })
 }

@@ -1,13 +1,23 @@
-// Made-up logs and other helpers for the tests.
-import server/scenarios { main_host }
+// Made-up logs for the tests, and the marks that they expect.
 import ./copies { LogCopy }
 import ./history { Contents }
+import ./timeline { Gap }
 
 // Returns lines such as "a 0" and "a 1", which no other name gives.
 pub fn lines(name: Str, count: Int) -> Text {
   var text = ""
   for number in 0..count { text.add("{name} {number}\n") }
   text
+}
+
+pub const a = lines("a", 9)
+pub const b = lines("b", 9)
+pub const c = lines("c", 9)
+pub const d = lines("d", 9)
+
+// The name of p.log after this many rotations.
+pub fn name_at(age: Int) -> Text {
+  if age == 0 { "p.log" } else { "p.log.{age}" }
 }
 
 // Each visit lists its files, oldest first and the live one last. "-" stands for a missing file.
@@ -31,8 +41,6 @@ pub fn folder_with(files: [(Str, Str)]) -> Contents {
   contents
 }
 
-// Returns the paths of the files below a folder of the simulated machine.
-pub fn files_below(folder: Str) -> List<Text> {
-  paths = main_host().edit_disk((edit disk) => disk.files.keys())
-  paths.filter(path => path.starts_with("{folder}/")).sorted()
-}
+pub fn visit_mark(visit: Str) -> Text { "--- VISIT: {visit} ---\n" }
+pub fn gap_mark(gap: Gap) -> Text { "--- GAP: {gap.reason} ---\n" }
+pub fn lacks(count: Str) -> Text { "--- GAP: another copy lacks the last {count} ---\n" }

@@ -1,4 +1,4 @@
-import ./samples { copies_of, lines }
+import ./samples { a, b, c, copies_of, d, lines }
 
 // Returns the pieces' texts, with the name of each gap between them.
 fn history(visits: [List<Text>]) -> List<Text> {
@@ -11,11 +11,6 @@ fn history(visits: [List<Text>]) -> List<Text> {
 
   parts
 }
-
-const a = lines("a", 9)
-const b = lines("b", 9)
-const c = lines("c", 9)
-const d = lines("d", 9)
 
 test "overlaps order the generations, whatever the visits are called" {
   visits: List<List<Text>> = [[a, lines("b", 5)], [b, lines("c", 5)], [c, d]]

@@ -1,6 +1,6 @@
 import random
 import ./plain_text { expected_text }
-import ./samples { copies_of, lines }
+import ./samples { copies_of, gap_mark, lacks, lines, visit_mark }
 import ./unit_model { long_life, unit_after }
 
 fn printed(pieces: [Piece], visit_names: [Text]) -> Text {
@@ -15,8 +15,7 @@ fn text_of(visits: [List<Text>]) -> Text {
   printed(timeline.arrange(all), List.filled_by(visits.size, at => "v{at + 1}"))
 }
 
-fn visit(number: Int) -> Text { "--- VISIT: v{number} ---\n" }
-fn gap(kind: Gap) -> Text { "--- GAP: {kind.reason} ---\n" }
+fn visit(number: Int) -> Text { visit_mark("v{number}") }
 
 const a = lines("a", 4)
 const b = lines("b", 4)
@@ -31,14 +30,12 @@ test "if a visit's newest file has no whole line, its mark is in an older one" {
 }
 
 test "a visit with no whole line has no mark, and the others' come before a gap's" {
-  expect text_of([[a], [a], ["x"]]) == "{a}{visit(1)}{visit(2)}{gap(:unjoined)}x\n"
+  expect text_of([[a], [a], ["x"]]) == "{a}{visit(1)}{visit(2)}{gap_mark(:unjoined)}x\n"
 }
 
 test "where visits contradict each other, it's the printed order that counts" {
-  expect text_of([[a, b], [b, a]]) == "{a}{gap(:disputed)}{b}{visit(1)}{visit(2)}"
+  expect text_of([[a, b], [b, a]]) == "{a}{gap_mark(:disputed)}{b}{visit(1)}{visit(2)}"
 }
-
-fn lacks(count: Str) -> Text { "--- GAP: another copy lacks the last {count} ---\n" }
 
 test "a version leaves out the lines that it shares with the whole piece before it" {
   first = "{a}{b}x\n{visit(1)}{lacks("1 line")}"
