@@ -44,6 +44,12 @@ test "last files after a skip stay together, where the first one's number puts t
     == [a, "file_missing", "y\n", "unjoined", "x\n"]
 }
 
+// README.md gives this as a limit of `read --after`.
+test "a later visit's last files all come first, if they start sooner" {
+  expect history([[a, "-", "-", "x\n"], [a, "-", "y\n", "z\n", "w\n"]])
+    == [a, "file_missing", "y\n", "z\n", "w\n", "unjoined", "x\n"]
+}
+
 test "at the same count they go before a rotated file, and otherwise by the visits' names" {
   skips: List<Text> = [a, "-", "x\n"]
   expect history([[a, b, c, d], skips]) == [a, b, "unjoined", "x\n", "unjoined", c, d]
