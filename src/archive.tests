@@ -1,7 +1,7 @@
 import system { FakeDisk }
 import ./history { Contents, History }
 import ./problem { Problem }
-import ./samples { folder_with, lines }
+import ./samples { admit, folder_with, lines }
 
 with Fs, Disk, FileInfo, FileControl = FakeDisk.new()
 
@@ -18,7 +18,7 @@ fn add_visit(name: Str, contents: Contents) {
   archive = Archive.open_to_edit("h")
   present = archive.unit("u")
   var history = present?.load() else History {}
-  _ = history.admit(name, contents)
+  _ = admit(edit history, name, contents)
   planned = layout.plan(edit history)
   archive.save("u", present?.index, history.pool, planned)
 }
@@ -59,7 +59,7 @@ test "what another unit's failed cleanup left doesn't become part of a history" 
   archive = Archive.open_to_edit("h")
   Fs.write_file("h/{draft}/logs/p.log/000007.log", "another unit's\n")
   var history = History {}
-  _ = history.admit("v1", first())
+  _ = admit(edit history, "v1", first())
   planned = layout.plan(edit history)
   archive.save("u", none, history.pool, planned)
   expect io.list_names("h/u/logs/p.log") == ["000001.log", "000002.log"]

@@ -23,20 +23,35 @@ pub spec fn History.is_without(self, earlier: History, name: Str) -> Bool {
 
 pub data Admission { name: Text, is_new: Bool }
 
-fn History.holds(self, visit: Visit, contents: Contents) -> Bool {
-  visit.folders.has_all(contents.folders) and contents.files.all((path, bytes) => {
-    visit.files.get(path) is some(span) and @pool.bytes(span) == bytes
-  })
+// Whether it has all of these folders and files. `is_same` compares one of its files with theirs.
+fn Visit.has_all<F>(
+  self,
+  folders: Set<Text>,
+  files: Map<Text, F>,
+  is_same: fn(Span, F) -> Bool,
+) -> Bool {
+  @folders.has_all(folders)
+    and files.all((path, file) => @files.get(path) is some(own) and is_same(own, file))
 }
 
-// Returns the name of a visit that had all of this, and that has the folder's name or was filed
-// under it.
-pub fn History.recorded_as(self, folder_name: Str, contents: Contents) -> Text? {
-  for visit in @visits {
-    if names.stands_for(folder_name, visit.name) and @holds(visit, contents) { return visit.name }
+fn History.holds(self, position: Int, contents: Contents) -> Bool {
+  Contents { folders, files } = contents
+  @visits[position].has_all(folders, files, (own, bytes) => @pool.bytes(own) == bytes)
+}
+
+// Returns the positions of the visits that a folder with this name may be: first those that have
+// the name, and then those that were filed under it, such as v1~2 for v1.
+fn History.namesakes(self, folder_name: Str) -> List<Int> {
+  var named = List<Int>(), filed = List<Int>()
+  for position, visit in @visits {
+    if names.stands_for(folder_name, visit.name) {
+      named.push(position)
+    } else if visit.folder_name == folder_name {
+      filed.push(position)
+    }
   }
 
-  @visits.first_where(visit => visit.folder_name == folder_name and @holds(visit, contents))?.name
+  named + filed
 }
 
 fn History.free_name(self, folder_name: Str) -> Text {
@@ -49,17 +64,10 @@ fn History.free_name(self, folder_name: Str) -> Text {
   name
 }
 
-// Records a visit, unless an earlier one of that name had all of this. Such a folder has been kept,
-// restored or copied in twice, or is what an interrupted removal left.
-pub fn History.admit(edit self, folder_name: Str, take contents: Contents) -> Admission {
+// Records a new visit, and returns its name.
+fn History.add(edit self, folder_name: Str, take contents: Contents) -> Text {
   claim @extends(old self)
-  claim if result.is_new {
-    every visit in old @visits { visit.name != result.name }
-  }
-
-  if @recorded_as(folder_name, contents) is some(known) {
-    return Admission { name: known, is_new: false }
-  }
+  claim every visit in old @visits { visit.name != result }
 
   Contents { folders, files } = take contents
   var spans = Map<Text, Span>()
@@ -67,7 +75,41 @@ pub fn History.admit(edit self, folder_name: Str, take contents: Contents) -> Ad
 
   name = @free_name(folder_name)
   @visits.push(Visit { name, folder_name, folders, files: spans })
-  Admission { name, is_new: true }
+  name
+}
+
+// Decides which visit a folder is, and records it if it's a new one. Returns none if it isn't a
+// visit, which keeps a mistyped command from taking in a folder of photos.
+pub fn History.admit<E>(
+  edit self,
+  folder_name: Str,
+  has_log: Bool,
+  read_folder: fn() -> Contents fails E,
+) -> Admission? {
+  claim @extends(old self)
+  claim if succeeds and result is some(admission) and admission.is_new {
+    every visit in old @visits { visit.name != admission.name }
+  }
+
+  namesakes = @namesakes(folder_name)
+
+  // With no log and no namesake, nothing in it could make it a visit, so it isn't read.
+  if has_log or not namesakes.is_empty() {
+    contents = read_folder()
+
+    // It may have been kept, restored or copied in twice, or be what an interrupted removal left.
+    if namesakes.first_where(position => @holds(position, contents)) is some(known) {
+      return Admission { name: @visits[known].name, is_new: false }
+    }
+
+    // Under a name that a visit was filed as, it needs no log. It may be what's left of that visit,
+    // with a file that came late.
+    if has_log or namesakes.any(position => @visits[position].folder_name == folder_name) {
+      return Admission { name: @add(folder_name, contents), is_new: true }
+    }
+  }
+
+  none
 }
 
 // The visit's bytes stay in the pool, but a plan only saves those that some visit has.
@@ -83,10 +125,8 @@ pub fn History.is_superseded(self, position: Int) -> Bool {
   visit = @visits[position]
   @visits[position + 1..].any(later => {
     later.folder_name == visit.folder_name
-      and later.folders.has_all(visit.folders)
-      and visit.files.all((path, span) => {
-        later.files.get(path) is some(other)
-          and (other == span or @pool.bytes(other) == @pool.bytes(span))
+      and later.has_all(visit.folders, visit.files, (own, span) => {
+        own == span or @pool.bytes(own) == @pool.bytes(span)
       })
   })
 }

@@ -1,10 +1,10 @@
 import gzip
 import ./history { Contents }
-import ./samples { a, b, c, folder_with, gap_mark, lines, name_at }
+import ./samples { a, admit, b, c, folder_with, gap_mark, lines, name_at }
 
 fn history_of(visits: [(Text, Contents)]) -> History {
   var history = History {}
-  for (name, contents) in visits { _ = history.admit(name, contents) }
+  for (name, contents) in visits { _ = admit(edit history, name, contents) }
   history
 }
 

@@ -20,6 +20,7 @@ fn admit_visits(
 ) -> Map<Text, Admission> {
   claim history.extends(old history)
 
+  // Another folder may be what shows that a file is a log, so all of them are listed first.
   var listings = Map<Text, Listing>(), naming = history.naming()
   for name in visits.folder_names(folder) {
     listing = visits.list(folder.subfolder(name)) catch e {
@@ -33,28 +34,21 @@ fn admit_visits(
 
   var admissions = Map<Text, Admission>()
   for name, listing in listings {
-    // This keeps a mistyped command from taking in a folder of photos. What's left of a visit that
-    // was being removed may have no log either.
-    may_be_new = history.visits.any(visit => visit.folder_name == name)
-      or listing.files.any(path => naming.slot(path) is not none)
-    no_log = "{unit}/{name} wasn't merged: it has no log in it"
-    if not may_be_new and not history.visits.any(visit => names.stands_for(name, visit.name)) {
-      report.trouble(no_log)
-      continue
-    }
-
-    contents = visits.read(folder.subfolder(name), listing) catch e {
+    has_log = listing.files.any(path => naming.slot(path) is not none)
+    admitted = history.admit(
+      name,
+      has_log,
+      () => visits.read(folder.subfolder(name), listing),
+    ) catch e {
       report.trouble("{unit}/{name} wasn't merged: {e}")
       continue
     }
 
-    // Under a name such as v1~2, only its contents show whether it's that visit or more photos.
-    if not may_be_new and history.recorded_as(name, contents) is none {
-      report.trouble(no_log)
-      continue
+    if admitted is some(admission) {
+      admissions[name] = admission
+    } else {
+      report.trouble("{unit}/{name} wasn't merged: it has no log in it")
     }
-
-    admissions[name] = history.admit(name, contents)
   }
 
   admissions

@@ -3,7 +3,7 @@
 import random
 import ./history { Contents, History }
 import ./logs
-import ./samples { lines, name_at }
+import ./samples { admit, lines, name_at }
 
 // A file of the visit v0, v1 and so on. If it's spoiled, no other file has its lines.
 data DrawnFile { visit: Int, age: Int, generation: Int, is_spoiled: Bool }
@@ -39,7 +39,7 @@ fn pieces_of(files: [DrawnFile], edit rng: random.Rng) -> List<List<DrawnFile>> 
       contents.files[name_at(age)] = text.into_bytes()
     }
 
-    _ = history.admit("v{own[0].visit}", contents)
+    _ = admit(edit history, "v{own[0].visit}", contents)
   }
 
   found = logs.find(edit history)

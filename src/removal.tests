@@ -3,7 +3,7 @@ import system { FakeDisk }
 import ./archive { Archive }
 import ./history { History }
 import ./layout
-import ./samples { lines }
+import ./samples { admit, lines }
 
 with Fs, Disk, FileInfo, FileControl = FakeDisk.new()
 
@@ -13,7 +13,7 @@ fn merge_visit() {
   Fs.write_file("in/v/sub/deep/z.conf", "z")
   visit = io.Folder.open_to_read("in/v")
   var history = History {}
-  _ = history.admit("v", visits.read(visit, visits.list(visit)))
+  _ = admit(edit history, "v", visits.read(visit, visits.list(visit)))
   planned = layout.plan(edit history)
   Archive.open_to_edit("h").save("u", none, history.pool, planned)
 }

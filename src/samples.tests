@@ -1,6 +1,6 @@
 // Made-up logs for the tests, and the marks that they expect.
 import ./copies { LogCopy }
-import ./history { Contents }
+import ./history { Admission, Contents, History }
 import ./timeline { Gap }
 
 // Returns lines such as "a 0" and "a 1", which no other name gives.
@@ -39,6 +39,11 @@ pub fn folder_with(files: [(Str, Str)]) -> Contents {
   var contents = Contents {}
   for (path, text) in files { contents.files[path] = copy text.bytes }
   contents
+}
+
+// Takes in a folder as a merge would, if it had a log.
+pub fn admit(edit history: History, folder_name: Str, contents: Contents) -> Admission {
+  history.admit(folder_name, has_log: true, () => contents) else panic("it's said to have a log")
 }
 
 pub fn visit_mark(visit: Str) -> Text { "--- VISIT: {visit} ---\n" }
