@@ -1,4 +1,5 @@
 // What a file's name says about it: which log it belongs to, and how often it has been rotated.
+// It also says how the names of units, visits and logs are matched and sorted.
 import printf
 
 // How a rotated file is packed, by the end of its name.
@@ -155,9 +156,20 @@ pub fn Naming.slot(self, path: Str) -> Slot? {
   Slot { log, age, packing: name.packing }
 }
 
-// Whether `given` is this name, as it is or as `status` shows it, with no control characters.
+// Whether `given` is this name, as it is or as `status` shows it. That has U+FFFD in place of each
+// control character, so looking for one first saves rewriting every name that's compared.
 pub fn stands_for(given: Str, name: Str) -> Bool {
   given == name or (given.contains("\u{FFFD}") and given == printf.replace_control_chars(name))
+}
+
+// Returns the position of the one name that's meant, or none if `given` could mean several. A merge
+// has a folder's contents to choose by, so it tries every name that the folder's stands for
+// instead.
+pub fn find(known: [Text], given: Str) -> Int? {
+  if known.find_where(name => name == given) is some(at) { return at }
+  if known.count(name => stands_for(given, name)) > 1 { return none }
+
+  known.find_where(name => stands_for(given, name))
 }
 
 // Sorts names as people do, with visit-2 before visit-10.

@@ -102,6 +102,13 @@ test "the folders of a visit that shows separate logs are never taken for one lo
   expect Set.of(slots((visits + [last]).map(folders => paths_in("", folders)))).size == last.size
 }
 
+test "a name may be given as status shows it, unless that could mean another" {
+  known: List<Text> = ["a\n", "b\n", "b\t", "c\n", "c\u{FFFD}"]
+  expect find(known, "a\n") == 0 and find(known, "a\u{FFFD}") == 0
+  expect find(known, "b\t") == 2 and find(known, "b\u{FFFD}") is none
+  expect find(known, "c\u{FFFD}") == 4 and find(known, "a") is none
+}
+
 test "names sort by the value of their numbers" {
   names: List<Text> = ["2027-1-9", "2027-01-10", "v", "v01", "v1", "v2", "v10", "v~2", "v~10"]
   expect names.reversed().sorted_by(name => sort_key(name)) == names

@@ -5,19 +5,11 @@ import ./archive { Archive }
 import ./history { History }
 import ./index { LogSummary }
 import ./logs { Unreadable }
+import ./names
 import ./problem { Problem }
 import ./report { describe_unreadable, warn }
 import ./timeline { Piece }
 import ./transcript { Part }
-
-// Finds a name that's given as it is, or else as `status` shows it, with no control characters.
-fn find_name(known: [Text], given: Str) -> Int? {
-  if known.find_where(name => name == given) is some(at) { return at }
-
-  shown = known.map(name => printf.replace_control_chars(name))
-  if shown.count(name => name == given) > 1 { return none }
-  shown.find_where(name => name == given)
-}
 
 data Unit { name: Text, logs: List<LogSummary>, history: History }
 
@@ -26,14 +18,14 @@ fn load_unit(history_path: Path, given: Str) -> Unit {
   archive = Archive.open_to_read(history_path)
   units = archive.unit_names()
   unknown = Problem { path: given, reason: "no such unit in the history" }
-  name = units[find_name(units, given) else fail unknown]
+  name = units[names.find(units, given) else fail unknown]
   present = archive.unit(name) else fail unknown
   Unit { name, logs: present.index.logs, history: present.load() }
 }
 
 fn Unit.log(self, given: Str) -> LogSummary {
   known = @logs.map(log => log.name)
-  if find_name(known, given) is some(at) { return @logs[at] }
+  if names.find(known, given) is some(at) { return @logs[at] }
 
   listed = if known.is_empty() { "none" } else { printf.replace_control_chars(known.join(", ")) }
   fail Problem { path: "{@name}/{given}", reason: "no such log; the unit has {listed}" }
@@ -52,7 +44,7 @@ pub data Range { after: Text?, until: Text? }
 
 // Returns how many of the parts come up to and with a visit's mark.
 fn end_of_mark(parts: [Part], visit_names: [Text], given: Str) -> Size {
-  visit = find_name(visit_names, given)
+  visit = names.find(visit_names, given)
     else fail Problem { path: given, reason: "no such visit in the unit's history" }
   at = parts.find_where(part => part is :visit(marked) and marked == visit)
     else fail Problem { path: given, reason: "that visit has no whole line of this log" }
@@ -72,7 +64,7 @@ fn Range.select(self, parts: [Part], visit_names: [Text]) -> [Part] {
 
 // For any visit with a mark, --until ends with that mark, and --after has exactly the rest.
 pub fn ranges_meet(parts: [Part], visit_names: [Text], name: Text) -> Bool {
-  claim if find_name(visit_names, name) is some(visit) and transcript.marks_visit(parts, visit) {
+  claim if names.find(visit_names, name) is some(visit) and transcript.marks_visit(parts, visit) {
     succeeds and result
   }
 
@@ -80,7 +72,7 @@ pub fn ranges_meet(parts: [Part], visit_names: [Text], name: Text) -> Bool {
   after = Range { after: name, until: none }.select(parts, visit_names)
   until + after == parts
     and until.last() is some(:visit(visit))
-    and find_name(visit_names, name) == visit
+    and names.find(visit_names, name) == visit
 }
 
 pub fn run(history_path: Path, unit_name: Str, log_name: Str, range: Range) {

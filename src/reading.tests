@@ -147,13 +147,6 @@ test "a unit that's damaged isn't read, even if the log itself is whole" with sc
   })
 }
 
-test "a name may be given as status shows it, unless that could mean another" {
-  known: List<Text> = ["a\n", "b\n", "b\t", "c\n", "c\u{FFFD}"]
-  expect find_name(known, "a\n") == 0 and find_name(known, "a\u{FFFD}") == 0
-  expect find_name(known, "b\t") == 2 and find_name(known, "b\u{FFFD}") is none
-  expect find_name(known, "c\u{FFFD}") == 4 and find_name(known, "a") is none
-}
-
 // In u a visit was copied in mid-line, in w two power cuts lost lines, and y has banners.
 const three_units: List<(Text, Text)> = [
   ("u/v1/p.log", "a1\na2\na3\na4\na"),
