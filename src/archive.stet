@@ -1,11 +1,12 @@
 // The history folder, which has a tree for each unit. A tree is never edited. A new one is written
 // beside it and takes its place in one step, so a power cut leaves one or the other.
 import io
+import ./drafts { write_draft }
 import ./index { Index }
 import ./layout { Layout }
 import ./names
 import ./pool { Pool }
-import ./saved { Saved, seal_name, write_draft }
+import ./saved { Saved, seal_name }
 import ./visits
 
 // The tree that's being written, or one that has just been replaced or removed.

@@ -3,6 +3,7 @@
 import file_details
 import io
 import ./archive { Archive }
+import ./drafts { write_new }
 import ./history { Contents, History }
 import ./layout
 import ./problem { Problem }
@@ -26,7 +27,7 @@ spec fn was_made(folder: io.Folder, path: Str) -> Bool {
 }
 
 spec fn was_written(folder: io.Folder, path: Str, bytes: [u8]) -> Bool {
-  any saved.write_new(within, made, written) returned _ {
+  any write_new(within, made, written) returned _ {
     within.name == folder.name and made == path and written == bytes
   }
 }
@@ -43,7 +44,7 @@ fn write_out(out_path: Path, contents: Contents) {
       and every path, bytes in contents.files { was_written(synced, path, bytes) }
   }
 
-  claim before saved.write_new(_, path, bytes) {
+  claim before write_new(_, path, bytes) {
     contents.files.get(path) == bytes and io.Folder.sync_tree never called
   }
 
@@ -56,7 +57,7 @@ fn write_out(out_path: Path, contents: Contents) {
   file_details.make_folder(out_path, 0o777)
   out = io.Folder.open_to_edit(out_path)
   for path in contents.folders { out.make_folders(path, durable: false) }
-  for path, bytes in contents.files { saved.write_new(out, path, bytes) }
+  for path, bytes in contents.files { write_new(out, path, bytes) }
   out.sync_tree()
 }
 
