@@ -6,6 +6,5 @@ limits src/main.stet
   // A merge looks in the folders above VISITS and HISTORY, to see that neither is part of a unit's
   // history. The claims at the end of src/main.stet rule out every other use of this.
   may read anything
-  only src/saved may use file_details.find_upward
-  only src/merge may use src/saved.is_in_a_history
-  only src/merge may use src/saved.would_be_in_a_history
+  only src/nesting may use file_details.find_upward
+  only src/merge may use src/nesting.stet

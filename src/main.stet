@@ -3,10 +3,10 @@ import cli
 import file_details
 import io
 import ./merge
+import ./nesting
 import ./reading
 import ./report { Report }
 import ./restore
-import ./saved
 import ./status
 
 // Merges copies of rotating log folders into one history for each unit.
@@ -77,9 +77,10 @@ claim before io.is_within(a, b) { is_on_the_command_line(a) and is_on_the_comman
 claim before file_details.find_upward(origin, names) {
   names.size == 1 and names[0] == "index.sha256" and any cli.read<Command> returned command {
     command is :merge(visits, history, _)
-      and (identical(origin, visits.path()) or any saved.folders_on_the_way(path) returned folders {
-        identical(path, history.setting()) and any folder in folders { identical(origin, folder) }
-      })
+      and (identical(origin, visits.path())
+        or any nesting.folders_on_the_way(path) returned folders {
+          identical(path, history.setting()) and any folder in folders { identical(origin, folder) }
+        })
   }
 }
 

@@ -5,6 +5,7 @@ import ./archive { Archive }
 import ./history { Admission, History }
 import ./layout
 import ./names
+import ./nesting
 import ./problem { Problem }
 import ./removal
 import ./report { Report, describe_logs, say }
@@ -84,7 +85,7 @@ fn merge_unit(archive: Archive, unit: Str, folder: io.Folder, keep: Bool, edit r
         and any Archive.unit returned some(present) { present.index == planned.index })
   }
 
-  if saved.is_history(folder) {
+  if saved.has_seal(folder) {
     fail Problem { path: folder.name, reason: "a history, and not a folder of visits" }
   }
 
@@ -125,15 +126,6 @@ fn merge_unit(archive: Archive, unit: Str, folder: io.Folder, keep: Bool, edit r
   describe_logs(unit, planned.index)
 }
 
-fn fail_if_in_a_history(history: cli.File) {
-  if saved.would_be_in_a_history(history.setting()) {
-    fail Problem {
-      path: history.path().display(),
-      reason: "part of a history, and not a folder of units",
-    }
-  }
-}
-
 pub fn run(visits_path: Path, history: cli.File, keep: Bool, edit report: Report) {
   claim if keep { removal.remove_visit never called }
   claim never uses Archive.save except [merge_unit]
@@ -148,7 +140,7 @@ pub fn run(visits_path: Path, history: cli.File, keep: Bool, edit report: Report
     removal.remove_visit,
   ]
 
-  fail_if_in_a_history(history)
+  nesting.check_history_path(history)
   history_path = history.path()
   if io.is_within(history_path, visits_path) or io.is_within(visits_path, history_path) {
     fail Problem {
@@ -157,12 +149,7 @@ pub fn run(visits_path: Path, history: cli.File, keep: Bool, edit report: Report
     }
   }
 
-  if saved.is_in_a_history(visits_path) {
-    fail Problem {
-      path: visits_path.display(),
-      reason: "part of a history, and not a folder of visits",
-    }
-  }
+  nesting.check_visits_path(visits_path)
 
   top = if keep { io.Folder.open_to_read(visits_path) } else { io.Folder.open_to_edit(visits_path) }
 
@@ -171,7 +158,7 @@ pub fn run(visits_path: Path, history: cli.File, keep: Bool, edit report: Report
   archive = Archive.open_to_edit(history_path)
 
   // Another merge may have put a unit's history there since the first look.
-  fail_if_in_a_history(history)
+  nesting.check_history_path(history)
 
   for unit in visits.folder_names(top) {
     merge_unit(archive, unit, top.subfolder(unit), keep, edit report) catch e {

@@ -1,8 +1,6 @@
 // Reads one unit's history from the disk. Nothing is taken from it without checking its checksum.
-import file_details
 import io
 import json
-import system { Setting }
 import ./history { Contents, History, Visit }
 import ./index { Index, Receipt, Source, checksum }
 import ./pool { Span }
@@ -23,39 +21,7 @@ fn damage(folder: io.Folder, path: Str) -> Problem {
 // A unit's tree is known by the name of its seal alone, so that a damaged one is spared too.
 pub fn is_seal(path: Str) -> Bool { path == seal_name or path.ends_with("/{seal_name}") }
 
-pub fn is_history(folder: io.Folder) -> Bool { folder.exists(seal_name) }
-
-// Whether a folder is a unit's tree, or lies anywhere below one.
-pub fn is_in_a_history(folder: Path) -> Bool {
-  found = file_details.find_upward(folder, [seal_name]) catch file_details.UntrustedOwner(_) {
-    return true
-  }
-
-  found is not none
-}
-
-// Returns ".", "./a" and "./a/b" for a/b.
-pub fn folders_on_the_way(path: Setting) -> List<Path> {
-  var folder: Setting = if path.starts_with("/") { "/" } else { "." }
-  var folders: List<Path> = ["{folder}"]
-  for name in path.split_settings("/") {
-    folder = folder.join_path(name)
-    folders.push("{folder}")
-  }
-
-  folders
-}
-
-// Like `is_in_a_history`, for a folder that may have to be made first.
-pub fn would_be_in_a_history(path: Setting) -> Bool {
-  for _, folder in reverse folders_on_the_way(path) {
-    return is_in_a_history(folder) catch io.Error { reason: :missing | :not_folder, .. } {
-      continue
-    }
-  }
-
-  false
-}
+pub fn has_seal(folder: io.Folder) -> Bool { folder.exists(seal_name) }
 
 pub fn Saved.open(take folder: io.Folder) -> Saved {
   bytes = folder.read(index_name)
