@@ -1,4 +1,4 @@
-// Groups the copies of a log by generation.
+// Groups the copies of a log by generation, and links those that a visit had side by side.
 import ./copies { LogCopy, is_in_order }
 import ./overlap
 
@@ -177,4 +177,66 @@ pub fn group(copies: [LogCopy]) -> List<Size> {
     if not has_joined { return longest }
     pairs = pairs_by_position(copies, longest)
   }
+}
+
+// Some visit has the generation `to` as the next file, `distance` numbers away.
+pub data Link { to: Size, distance: Int }
+
+// `longest` is a position in the list of copies, and each link's `to` one in that of generations.
+pub data Generation { longest: Size, members: List<LogCopy>, older: List<Link>, newer: List<Link> }
+
+pub fn Generation.was_rotated(self) -> Bool { @members.any(found => found.age > 0) }
+
+// Whether `all` has each generation of the first `count` copies once, with just its own copies.
+pub spec fn follows_grouping(
+  all: [Generation],
+  copies: [LogCopy],
+  grouping: [Size],
+  count: Int,
+) -> Bool {
+  require 0 <= count <= copies.size, grouping.size == copies.size
+
+  (every i in 0..count {
+    any generation in all {
+      generation.longest == grouping[i] and generation.members.has(copies[i])
+    }
+  })
+    and (every generation in all {
+      generation.members.size > 0 and every member in generation.members {
+        any i in 0..count { member == copies[i] and grouping[i] == generation.longest }
+      }
+    })
+    and every j in 0..all.size {
+      every i in 0..j { all[i].longest != all[j].longest }
+    }
+}
+
+// Lists the generations as the visits first saw them.
+pub fn linked_generations(copies: [LogCopy], grouping: [Size]) -> List<Generation> {
+  require grouping.size == copies.size
+  claim follows_grouping(result, copies, grouping, copies.size)
+
+  var all = List<Generation>(), numbers = Map<Int, Size>(), previous: Size = 0
+  for at, longest in grouping {
+    invariant follows_grouping(all, copies, grouping, at)
+    invariant every number, generation in all { numbers.get(generation.longest) == number }
+    invariant every key, number in numbers { number < all.size and all[number].longest == key }
+
+    number = numbers.get_or_insert(longest, all.size)
+    if number == all.size {
+      all.push(Generation { longest, members: [], older: [], newer: [] })
+    }
+
+    all[number].members.push(copies[at])
+
+    if at > 0 and copies[at - 1].series == copies[at].series {
+      distance = copies[at - 1].age - copies[at].age
+      all[previous].newer.push_unique(Link { to: number, distance })
+      all[number].older.push_unique(Link { to: previous, distance })
+    }
+
+    previous = number
+  }
+
+  all
 }

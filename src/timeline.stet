@@ -1,9 +1,9 @@
-// Puts a log's generations in order, and finds the gaps between them.
+// Makes a log's history from its copies: a piece for each generation, and the gaps between them.
 part proofs/timeline
 
-import graph
 import ./copies { LogCopy, copies_differ, is_in_order }
-import ./generations
+import ./generations { Generation, Link, linked_generations }
+import ./order { put_in_order }
 
 // Why one piece can't be shown to run straight into the next.
 pub table Gap  | reason: Str {
@@ -20,184 +20,6 @@ pub fn gap_line(reason: Str) -> Text { "--- GAP: {reason} ---\n" }
 
 // One generation. `members` are its copies, and `longest` is one of them.
 pub data Piece { longest: LogCopy, members: List<LogCopy>, gap_before: Gap? }
-
-// Some visit has the generation `to` as the next file, `distance` numbers away.
-data Link { to: Size, distance: Int }
-
-type Generation { longest: Size, members: List<LogCopy>, older: List<Link>, newer: List<Link> }
-
-// Lists the generations as the visits first saw them.
-fn linked_generations(copies: [LogCopy], grouping: [Size]) -> List<Generation> {
-  require grouping.size == copies.size
-  claim follows_grouping(result, copies, grouping, copies.size)
-
-  var all = List<Generation>(), numbers = Map<Int, Size>(), previous: Size = 0
-  for at, longest in grouping {
-    invariant follows_grouping(all, copies, grouping, at)
-    invariant every number, generation in all { numbers.get(generation.longest) == number }
-    invariant every key, number in numbers { number < all.size and all[number].longest == key }
-
-    number = numbers.get_or_insert(longest, all.size)
-    if number == all.size {
-      all.push(Generation { longest, members: [], older: [], newer: [] })
-    }
-
-    all[number].members.push(copies[at])
-
-    if at > 0 and copies[at - 1].series == copies[at].series {
-      distance = copies[at - 1].age - copies[at].age
-      all[previous].newer.push_unique(Link { to: number, distance })
-      all[number].older.push_unique(Link { to: previous, distance })
-    }
-
-    previous = number
-  }
-
-  all
-}
-
-// Returns the sets of generations that links hold together, as the visits first saw them.
-fn stretches(all: [Generation]) -> List<List<Int>> {
-  claim every number in 0..all.size {
-    any stretch in result { stretch.has(number) }
-  }
-
-  var sets = graph.UnionFind.new()
-  for number, generation in all {
-    for link in generation.newer { _ = sets.union(number, link.to) }
-  }
-
-  labels = sets.labels(all.size)
-  List.filled_by(all.size, number => number).group_by(number => labels[number]).values()
-}
-
-// Chooses what follows `last` where the links leave a choice: a file that was seen right after it,
-// and of those a dead end, so that the history ends with its newest part. Of two that come before
-// the same file, the one that's further from it goes first.
-fn preference(all: [Generation], last: Int?, number: Int) -> (Int, Int, Int) {
-  follows = last is some(to) and all[number].older.has(Link { to, distance: 1 })
-  rank = if not follows { 2 } else if all[number].newer.is_empty() { 0 } else { 1 }
-  distance_to_next = all[number].newer.map(link => link.distance).min() else 1
-  (rank, -distance_to_next, number)
-}
-
-// Orders a stretch so that every link points forward, as far as the links allow it.
-fn follow_links(all: [Generation], stretch: [Int]) -> List<Int> {
-  claim every number in stretch { result.has(number) }
-
-  var placed = Set<Int>(), last: Int? = none
-  var ready = stretch.filter(number => all[number].older.is_empty())
-  for earliest in stretch {
-    while not placed.has(earliest) {
-      // If nothing is ready, the links form a circle, which is cut at its earliest generation.
-      next = ready.min_by(number => preference(all, last, number)) else earliest
-      placed.add(next)
-      last = next
-
-      ready.retain(number => number != next)
-      for link in all[next].newer {
-        if not placed.has(link.to) and all[link.to].older.all(older => placed.has(older.to)) {
-          ready.push_unique(link.to)
-        }
-      }
-    }
-  }
-
-  placed.keys()
-}
-
-// A visit's last files, if they follow a skipped number and join nothing. Only that visit saw them,
-// so they're the generations `first` to `last`.
-data Tail { first: Int, last: Int }
-
-// Returns the longest tail that ends with this generation.
-fn tail_ending_at(all: [Generation], last: Int) -> Tail? {
-  if not all[last].newer.is_empty() { return none }
-
-  var tail: Tail? = none, number = last
-  while all[number].members.size == 1 and all[number].older.first() is some(link) {
-    if link.distance > 1 { tail = Tail { first: number, last } }
-    number = link.to
-  }
-
-  tail
-}
-
-// Returns how many rotations each generation of a stretch comes after `start`. A skipped number may
-// stand for no file, so it's only counted where consecutive numbers don't lead.
-fn counts_from(all: [Generation], start: Int) -> Map<Int, Int> {
-  var counts = Map<Int, Int>(), pending = Deque.of([(start, 0)])
-  while pending.pop_front() is some((number, count)) {
-    if counts.has(number) { continue }
-
-    counts[number] = count
-    steps =
-      all[number].newer + all[number].older.map(link => Link { ..link, distance: -link.distance })
-    for Link { to, distance } in steps {
-      next = (Int(to), count + distance)
-      if distance.abs() == 1 { pending.push_front(next) } else { pending.push_back(next) }
-    }
-  }
-
-  counts
-}
-
-fn Generation.was_rotated(self) -> Bool { @members.any(found => found.age > 0) }
-
-// Whether a generation that's in no tail goes before the tail that starts with `first`. A live file
-// that several visits have goes by the last of them, so that the tail doesn't follow later lines.
-fn goes_before_tail(all: [Generation], counts: Map<Int, Int>, number: Int, first: Int) -> Bool {
-  if counts[number] != counts[first] { return counts[number] < counts[first] }
-
-  not all[number].was_rotated()
-    and all[number].members.all(found => found.series < all[first].members[0].series)
-}
-
-// No link leads on from a tail, so `order` may have it anywhere up to the end. Returns the stretch
-// as far as its last tail, with each tail where its count says, and the rest as `order` has them.
-fn up_to_last_tail(all: [Generation], order: [Int]) -> List<Int> {
-  var tails = order.filter_map(number => tail_ending_at(all, number))
-  if tails.is_empty() { return [] }
-
-  counts = counts_from(all, order[0])
-  tails.sort_by(tail => (counts[tail.first], all[tail.first].was_rotated(), tail.first))
-
-  var placed = List<Int>()
-  var rest = order.filter(number => not tails.any(tail => tail.first <= number <= tail.last))
-  for Tail { first, last } in tails {
-    // Where visits disagree about the counts, what one of them has before a file stays before it.
-    var before = Set<Int>()
-    for _, number in reverse rest {
-      if goes_before_tail(all, counts, number, first)
-          or all[number].newer.any(link => before.has(link.to)) {
-        before.add(number)
-      }
-    }
-
-    placed.append(before.keys().reversed())
-    for number in first..=last { placed.push(number) }
-    rest.retain(number => not before.has(number))
-  }
-
-  placed
-}
-
-// Returns the generations' numbers, oldest first.
-fn put_in_order(all: [Generation]) -> List<Int> {
-  claim every number in 0..all.size { result.has(number) }
-  claim every j in 0..result.size {
-    every i in 0..j { result[i] != result[j] }
-  }
-
-  var placed = Set<Int>()
-  for stretch in stretches(all) {
-    order = follow_links(all, stretch)
-    placed.extend(up_to_last_tail(all, order))
-    placed.extend(order)
-  }
-
-  placed.keys()
-}
 
 // Nothing is missing between two generations if one visit has them under consecutive numbers, and
 // the older has a copy that was made after the unit had finished with it, which doesn't stop in the
@@ -287,7 +109,7 @@ pub fn arrange(copies: [LogCopy]) -> List<Piece> {
 
   grouping = generations.group(copies)
   all = linked_generations(copies, grouping)
-  order = put_in_order(all)
+  oldest_first = put_in_order(all)
   proof copies_differ(copies)
   prove every generation in all {
     every i in 0..copies.size {
@@ -296,9 +118,9 @@ pub fn arrange(copies: [LogCopy]) -> List<Piece> {
   }
 
   var pieces = List<Piece>(), placed = Set<Int>()
-  for at, number in order {
+  for at, number in oldest_first {
     invariant pieces.size == at and every i in 0..at {
-      all.get(order[i]) is some(generation)
+      all.get(oldest_first[i]) is some(generation)
         and pieces[i].members == generation.members
         and copies.get(generation.longest) == pieces[i].longest
     }
@@ -310,7 +132,7 @@ pub fn arrange(copies: [LogCopy]) -> List<Piece> {
     } else if newer.any(link => placed.has(link.to)) {
       :disputed
     } else {
-      gap_between(all[order[at - 1]], all[number])
+      gap_between(all[oldest_first[at - 1]], all[number])
     }
 
     pieces.push(Piece { longest: copies[longest], members, gap_before })
