@@ -55,19 +55,27 @@ fn follow_links(all: [Generation], stretch: [Int]) -> List<Int> {
 
 // A visit's last files, if they follow a skipped number and join nothing. Only that visit saw them,
 // so they're the generations `first` to `last`.
-data Tail { first: Int, last: Int }
+data LastFiles { first: Int, last: Int }
 
-// Returns the longest tail that ends with this generation.
-fn tail_ending_at(all: [Generation], last: Int) -> Tail? {
+fn LastFiles.has(self, number: Int) -> Bool { @first <= number <= @last }
+
+fn LastFiles.numbers(self) -> List<Int> {
+  claim every number in @first..=@last { result.has(number) }
+
+  List.filled_by(@last - @first + 1, at => @first + at)
+}
+
+// Returns the longest run of such files that ends with this generation.
+fn last_files_ending_at(all: [Generation], last: Int) -> LastFiles? {
   if not all[last].newer.is_empty() { return none }
 
-  var tail: Tail? = none, number = last
+  var run: LastFiles? = none, number = last
   while all[number].members.size == 1 and all[number].older.first() is some(link) {
-    if link.distance > 1 { tail = Tail { first: number, last } }
+    if link.distance > 1 { run = LastFiles { first: number, last } }
     number = link.to
   }
 
-  tail
+  run
 }
 
 // Returns how many rotations each generation of a stretch comes after `start`. A skipped number may
@@ -89,42 +97,65 @@ fn counts_from(all: [Generation], start: Int) -> Map<Int, Int> {
   counts
 }
 
-// Whether a generation that's in no tail goes before the tail that starts with `first`. A live file
-// that several visits have goes by the last of them, so that the tail doesn't follow later lines.
-fn goes_before_tail(all: [Generation], counts: Map<Int, Int>, number: Int, first: Int) -> Bool {
+// Whether some other generation goes before the last files that start with `first`. A live file
+// that several visits have goes by the last of them, so that those files don't follow later lines.
+fn goes_before(all: [Generation], counts: Map<Int, Int>, number: Int, first: Int) -> Bool {
   if counts[number] != counts[first] { return counts[number] < counts[first] }
 
   not all[number].was_rotated()
     and all[number].members.all(found => found.series < all[first].members[0].series)
 }
 
-// No link leads on from a tail, so `order` may have it anywhere up to the end. Returns the stretch
-// as far as its last tail, with each tail where its count says, and the rest as `order` has them.
-fn up_to_last_tail(all: [Generation], order: [Int]) -> List<Int> {
-  var tails = order.filter_map(number => tail_ending_at(all, number))
-  if tails.is_empty() { return [] }
+// Returns those of `rest` that come before the last files that start with `first`, newest first.
+// Where visits disagree about the counts, what one of them has before a file stays before it.
+fn all_before(all: [Generation], counts: Map<Int, Int>, rest: [Int], first: Int) -> Set<Int> {
+  var before = Set<Int>()
+  for _, number in reverse rest {
+    if goes_before(all, counts, number, first)
+        or all[number].newer.any(link => before.has(link.to)) {
+      before.add(number)
+    }
+  }
+
+  before
+}
+
+// No link leads on from a visit's last files, so `order` may have them anywhere up to the end.
+// Returns the whole stretch, with those where their count says, and the rest as `order` has them.
+fn place_last_files(all: [Generation], take order: List<Int>) -> List<Int> {
+  claim every number in old order { result.has(number) }
+
+  var runs = order.filter_map(number => last_files_ending_at(all, number))
+  if runs.is_empty() { return order }
 
   counts = counts_from(all, order[0])
-  tails.sort_by(tail => (counts[tail.first], all[tail.first].was_rotated(), tail.first))
+  runs.sort_by(run => (counts[run.first], all[run.first].was_rotated(), run.first))
 
   var placed = List<Int>()
-  var rest = order.filter(number => not tails.any(tail => tail.first <= number <= tail.last))
-  for Tail { first, last } in tails {
-    // Where visits disagree about the counts, what one of them has before a file stays before it.
-    var before = Set<Int>()
-    for _, number in reverse rest {
-      if goes_before_tail(all, counts, number, first)
-          or all[number].newer.any(link => before.has(link.to)) {
-        before.add(number)
-      }
+  var rest = order.filter(number => not runs.any(run => run.has(number)))
+  spec others = rest
+  prove every number in order {
+    others.has(number) or any run in runs { run.has(number) }
+  }
+
+  for at, run in runs {
+    invariant every number in others { placed.has(number) or rest.has(number) }
+    invariant every i in 0..at {
+      every number in runs[i].first..=runs[i].last { placed.has(number) }
     }
 
+    before = all_before(all, counts, rest, run.first)
     placed.append(before.keys().reversed())
-    for number in first..=last { placed.push(number) }
+    placed.append(run.numbers())
     rest.retain(number => not before.has(number))
   }
 
-  placed
+  prove every run in runs {
+    every number in run.first..=run.last { placed.has(number) }
+  }
+
+  prove every number in order { placed.has(number) or rest.has(number) }
+  placed + rest
 }
 
 // Returns the generations' numbers, oldest first.
@@ -134,11 +165,10 @@ pub fn put_in_order(all: [Generation]) -> List<Int> {
     every i in 0..j { result[i] != result[j] }
   }
 
+  // No number comes twice, so the set drops nothing. It just makes the second claim easy to prove.
   var placed = Set<Int>()
   for stretch in stretches(all) {
-    order = follow_links(all, stretch)
-    placed.extend(up_to_last_tail(all, order))
-    placed.extend(order)
+    placed.extend(place_last_files(all, follow_links(all, stretch)))
   }
 
   placed.keys()

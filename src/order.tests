@@ -54,7 +54,7 @@ fn position(pieces: [List<DrawnFile>], file: DrawnFile) -> Int {
 }
 
 // Returns a visit's last files that follow a skipped number and join nothing, oldest first.
-fn tail_of(pieces: [List<DrawnFile>], visit: Int) -> List<DrawnFile> {
+fn last_files_of(pieces: [List<DrawnFile>], visit: Int) -> List<DrawnFile> {
   own = pieces
     .flat_map(piece => piece)
     .filter(file => file.visit == visit)
@@ -80,13 +80,14 @@ fn visits_tied_to(pieces: [List<DrawnFile>], visit: Int) -> Set<Int> {
   tied
 }
 
-// Whether the tail that starts with `first` goes before a piece that's in no tail. `firsts` has the
-// first file of each tail.
-fn goes_before(first: DrawnFile, piece: [DrawnFile], firsts: [DrawnFile]) -> Bool {
+// Whether the last files that start with `first` go before a piece that isn't among any visit's.
+// `firsts` has the first of each visit's last files.
+fn should_come_first(first: DrawnFile, piece: [DrawnFile], firsts: [DrawnFile]) -> Bool {
   if first.generation != piece[0].generation { return first.generation < piece[0].generation }
   if piece.any(file => file.age > 0) { return true }
 
-  // A rotated tail has to follow a live one, and so whatever that one follows.
+  // Those that start with a rotated file follow those that start with a live one, and so whatever
+  // those follow.
   follows = firsts.filter(other => {
     other == first or (other.generation == first.generation and other.age == 0 and first.age > 0)
   })
@@ -104,14 +105,14 @@ test "last files that follow a skip and join nothing go by their count, however 
     expect pieces_of(files, edit rng) == pieces
 
     for visit, _ in files.group_by(file => file.visit) {
-      tail = tail_of(pieces, visit)
-      first = tail.first() else continue
+      run = last_files_of(pieces, visit)
+      first = run.first() else continue
       start = position(pieces, first)
-      expect pieces[start..].first_items(tail.size) == tail.map(file => List.filled(1, file))
+      expect pieces[start..].first_items(run.size) == run.map(file => List.filled(1, file))
 
       tied = visits_tied_to(pieces, visit)
-      tails = tied.keys().map(other => tail_of(pieces, other))
-      firsts = tails.filter_map(other => other.first())
+      runs = tied.keys().map(other => last_files_of(pieces, other))
+      firsts = runs.filter_map(other => other.first())
       for other in firsts {
         expect (start < position(pieces, other))
           == ((first.generation, first.age > 0, visit)
@@ -119,8 +120,8 @@ test "last files that follow a skip and join nothing go by their count, however 
       }
 
       for at, piece in pieces {
-        if tied.has(piece[0].visit) and not tails.any(other => other.has(piece[0])) {
-          expect (start < at) == goes_before(first, piece, firsts)
+        if tied.has(piece[0].visit) and not runs.any(other => other.has(piece[0])) {
+          expect (start < at) == should_come_first(first, piece, firsts)
         }
       }
     }
