@@ -98,11 +98,15 @@ fn Numbering.add(edit self, other: Numbering) {
 
 // What the visits show about the files that have one stem. If a visit shows that they're separate
 // logs, `folder_tails` has the ends of the folders that tell those apart.
+//
+// A file's age depends on the numbering of its whole log. `by_tail` has that ready, so that `slot`
+// needn't go through every folder for every file. A new tail regroups the folders, and `by_folder`
+// is kept so that `by_tail` can then be worked out again.
 type Usage {
   has_number: Bool = false,
   folder_tails: Set<Text> = Set(),
   by_folder: Map<Text, Numbering> = Map(),
-  by_tail: Map<Text, Numbering> = Map(),  // the same, taken together for each log
+  by_tail: Map<Text, Numbering> = Map(),
 }
 
 fn Usage.add(edit self, folder: Str, numbering: Numbering) {
