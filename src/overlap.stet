@@ -2,6 +2,7 @@
 //
 // The length of an overlap proves nothing: a unit prints the same banner at every boot, and the
 // same complaint for weeks on end. So only passages that are found nowhere else in the log count.
+// src/versions.stet asks for as much evidence, so the counting of passages is public.
 part proofs/overlap
 
 import xxh
@@ -64,7 +65,7 @@ pub spec fn is_enough(copies: [LogCopy], long: [u8], short: [u8]) -> Bool {
 }
 
 // The line that ends at `end`, and the run of lines that ends with it, if there are enough.
-data Passage { end: Size, line_hash: Int, run_hash: Int? }
+pub data Passage { end: Size, line_hash: Int, run_hash: Int? }
 
 // A collision only makes a passage look repeated, so it can't cause a wrong join.
 fn hash(bytes: [u8]) -> Int {
@@ -74,10 +75,12 @@ fn hash(bytes: [u8]) -> Int {
 }
 
 // Reads a text's passages in order. A line that was cut short isn't one.
-type Passages { text: [u8], at: Size = 0, recent_hashes: List<u8> = [] }
+pub type Passages { text: [u8], at: Size = 0, recent_hashes: List<u8> = [] }
   claim starts_a_line(@text, @at) and @recent_hashes == line_hashes(@text[..@at]).last_items(128)
 
-Passages is Iterator {
+pub fn passages_of(text: [u8]) -> Passages { Passages { text } }
+
+pub Passages is Iterator {
   fn next(edit self) -> Passage? {
     claim @text == old @text
     claim if result is some(passage) {
@@ -102,8 +105,13 @@ Passages is Iterator {
 }
 
 // The hashes of all the passages in a log, sorted.
-type Census { hashes: List<Int> }
+pub type Census { hashes: List<Int> }
   claim @hashes.sorted((a, b) => a < b)
+
+pub fn Census.of_hashes(take hashes: List<Int>) -> Census {
+  hashes.sort_by_int(value => value)
+  Census { hashes }
+}
 
 fn Census.of(texts: [[u8]]) -> Census {
   claim every value: Int {
@@ -113,8 +121,7 @@ fn Census.of(texts: [[u8]]) -> Census {
   var hashes = List<Int>()
   for text in texts { add_hashes(edit hashes, text) }
 
-  hashes.sort_by_int(value => value)
-  Census { hashes }
+  Census.of_hashes(hashes)
 }
 
 fn add_hashes(edit hashes: List<Int>, text: [u8]) {
@@ -122,7 +129,7 @@ fn add_hashes(edit hashes: List<Int>, text: [u8]) {
     hashes.count_of(value) >= (old hashes).count_of(value) + uses_of(text, text.size, value)
   }
 
-  var passages = Passages { text }
+  var passages = passages_of(text)
   loop {
     invariant every value: Int {
       hashes.count_of(value) >= (old hashes).count_of(value) + uses_of(text, passages.at, value)
@@ -153,10 +160,10 @@ fn Census.is_unique(self, value: Int) -> Bool {
 
 // Returns how much of `text` another copy has to hold to be proved the same generation, or none if
 // even all of it wouldn't do. Passages that end within `repeated_size` don't count.
-fn Census.size_needed(self, text: [u8], repeated_size: Size) -> Size? {
+pub fn Census.size_needed(self, text: [u8], repeated_size: Size) -> Size? {
   claim if result is some(size) { has_rare(@hashes, text, repeated_size, size, 4) }
 
-  var passages = Passages { text }, found = 0, unused_lines = 0
+  var passages = passages_of(text), found = 0, unused_lines = 0
   spec var used = 0  // where the unused lines begin
   loop {
     invariant unused_lines == 0 or passages.at > repeated_size
@@ -278,53 +285,4 @@ pub fn proved_pairs(copies: [LogCopy]) -> List<(Int, Int)> {
   }
 
   pairs
-}
-
-// The passages of a text that end after its first `from` bytes.
-pub data Excerpt { text: [u8], from: Size }
-
-// A census of just the passages that `starts` have, with each at most twice. It's much quicker to
-// take than a full one, which has to sort them all.
-fn Census.of_passages_in(starts: [[u8]], excerpts: [Excerpt]) -> Census {
-  var counts = Map<Int, Int>(), hashes = List<Int>()
-  for text in starts {
-    for_each_hash(Excerpt { text, from: 0 }, value => { counts[value] = 0 })
-  }
-
-  if counts.is_empty() { return Census { hashes } }
-
-  for excerpt in excerpts {
-    for_each_hash(excerpt, value => {
-      if edit counts.get(value) is some(count) and count < 2 {
-        count += 1
-        hashes.push(value)
-      }
-    })
-  }
-
-  hashes.sort_by_int(value => value)
-  Census { hashes }
-}
-
-fn for_each_hash(excerpt: Excerpt, handle: fn(Int)) {
-  for passage in Passages { text: excerpt.text } {
-    if passage.end <= excerpt.from { continue }
-    handle(passage.line_hash)
-    if passage.run_hash is some(run_hash) { handle(run_hash) }
-  }
-}
-
-// Returns whether each of `starts` has as many passages as a join needs, of those that `log` has
-// only once. The first few lines nearly always show it, so those are tried first.
-pub fn have_enough_passages(starts: [[u8]], log: [Excerpt]) -> List<Bool> {
-  var has_enough = List.filled(starts.size, false)
-  for size in [4096, Int.max_value()] {
-    open = List.filled_by(starts.size, at => at).filter(at => not has_enough[at])
-    census = Census.of_passages_in(open.map(at => starts[at].first_items(size)), log)
-    for at in open {
-      has_enough[at] = census.size_needed(starts[at].first_items(size), 0) is not none
-    }
-  }
-
-  has_enough
 }

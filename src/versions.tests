@@ -65,6 +65,7 @@ test "a run of 16 lines counts as one" {
   expect shared_texts(differing_after(text[3..])) == []
 }
 
+// Some of these counts put the four lines across the end of `first_try_bytes`.
 test "the four lines may come after any number that don't count" {
   complaints = "battery low\n".repeat(each(339, 340, 341, 2000))
   expect shared_texts(differing_after(complaints + b)) == [complaints + b]
