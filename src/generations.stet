@@ -50,8 +50,8 @@ pub spec fn bears_out_evidence(copies: [LogCopy], truth: [Int]) -> Bool {
   }
 }
 
-// No join is wrong unless the evidence is. So two copies that no evidence leads to stay apart, and
-// joins by place can't just vouch for each other.
+// The grouping is sound, and no join is wrong unless the evidence is. So two copies that no
+// evidence leads to stay apart, and joins by place can't just vouch for each other.
 pub spec fn rests_on_evidence(copies: [LogCopy], longest: [Size]) -> Bool {
   is_sound(copies, longest) and every truth: List<Int> {
     if bears_out_evidence(copies, truth) {
@@ -163,7 +163,6 @@ fn pairs_by_position(copies: [LogCopy], longest: [Size]) -> List<(Int, Int)> {
 // Returns, for each copy, the position of the longest copy of its generation.
 pub fn group(copies: [LogCopy]) -> List<Size> {
   require is_in_order(copies)
-  claim is_sound(copies, result)
   claim rests_on_evidence(copies, result)
 
   var longest: List<Size> = List.filled_by(copies.size, at => at)

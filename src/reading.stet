@@ -62,7 +62,9 @@ fn Range.select(self, parts: [Part], visit_names: [Text]) -> [Part] {
   parts[from..to]
 }
 
-// For any visit with a mark, --until ends with that mark, and --after has exactly the rest.
+// Nothing calls this. It's here for its claim, which needs two calls of `select` to compare, and
+// it's public so that the claim is proved: for any visit with a mark, --until ends with that mark,
+// and --after has exactly the rest.
 pub fn ranges_meet(parts: [Part], visit_names: [Text], name: Text) -> Bool {
   claim if names.find(visit_names, name) is some(visit) and transcript.marks_visit(parts, visit) {
     succeeds and result
