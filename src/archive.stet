@@ -15,7 +15,8 @@ const draft = ".loghistory-draft"
 // On a disk that can't swap two names, a unit's old tree waits here until the new one is in place.
 const aside = ".loghistory-aside"
 
-pub type Archive { root: io.Folder, lock: io.Lock }
+// `save` and `remove_unit` each settle it first if they need to, so no caller has to.
+pub type Archive { root: io.Folder, lock: io.Lock, was_settled_at_open: Bool = false }
 
 // Waits until no other run is using the history.
 pub fn Archive.open_to_edit(path: Path) -> Archive {
@@ -30,13 +31,12 @@ pub fn Archive.open_to_edit(path: Path) -> Archive {
   io.make_folders(path)
   root = io.Folder.open_to_edit(path)
   lock = root.lock()
-  archive = Archive { root, lock }
+  archive = Archive { root, lock, was_settled_at_open: true }
   archive.settle()
   archive
 }
 
-// Like `open_to_edit`, but it fails if there's no history, and changes nothing. It has to be
-// settled before a save.
+// Like `open_to_edit`, but it fails if there's no history, and changes nothing.
 pub fn Archive.open_unsettled(path: Path) -> Archive {
   claim never uses files except [io.Folder.open_to_edit, io.Folder.lock]
 
@@ -77,7 +77,7 @@ spec fn is_in_place(unit: Str) -> Bool {
 }
 
 // Cleans up after a save, whether or not it finished. Every unit's tree is then in place, durably.
-pub fn Archive.settle(self) {
+fn Archive.settle(self) {
   // It only removes leftovers, and only once every tree that was set aside has one in its place,
   // and the history's folder has been synced since.
   claim before io.Folder.remove_tree(_, path, _) {
@@ -143,7 +143,9 @@ fn Archive.put_in_place(self, unit: Str, has_old_tree: Bool) {
 pub fn Archive.save(self, unit: Str, present: read Index?, pool: Pool, layout: Layout) {
   // The new tree starts from nothing, and is whole and synced before the old one is touched.
   claim before write_draft(_, path, _, _, _, _) {
-    path == draft and (io.Folder.exists(path: draft) returned false or Archive.settle returned _)
+    path == draft
+      and (Archive.settle returned _
+        or (@was_settled_at_open and io.Folder.exists(path: draft) returned false))
   }
 
   claim before Archive.put_in_place(_, name, _) {
@@ -168,7 +170,7 @@ pub fn Archive.save(self, unit: Str, present: read Index?, pool: Pool, layout: L
   claim never uses files except [files.read, write_draft, Archive.put_in_place, Archive.settle]
 
   // If the last unit's cleanup failed, what's left of its old tree mustn't become part of this one.
-  if @root.exists(draft) { @settle() }
+  if not @was_settled_at_open or @root.exists(draft) { @settle() }
 
   {
     write_draft(@root, draft, unit, present, pool, layout)

@@ -3,7 +3,7 @@
 import file_details
 import io
 import ./archive { Archive }
-import ./drafts { write_new }
+import ./drafts { write_draft, write_new }
 import ./history { Contents, History }
 import ./layout
 import ./problem { Problem }
@@ -111,7 +111,7 @@ pub fn move_out(history_path: Path, unit: Str, visit: Str, out_path: Path, edit 
 
   // Only this unit's tree is replaced, by one that gives back all of its other visits.
   claim before Archive.save(_, name, _, pool, tree) {
-    name == unit and Archive.settle returned _ and any layout.plan(rest) returned planned {
+    name == unit and any layout.plan(rest) returned planned {
       identical(planned, tree)
         and identical(rest.pool, pool)
         and tree.keeps_every_visit(rest)
@@ -119,7 +119,10 @@ pub fn move_out(history_path: Path, unit: Str, visit: Str, out_path: Path, edit 
     }
   }
 
-  // It's only removed if it has no other visit.
+  // What a killed run left is cleaned up before the new tree is written.
+  claim before write_draft(_, _, _, _, _, _) { Archive.settle returned _ }
+
+  // The unit's tree is only removed if it has no other visit.
   claim before Archive.remove_unit(_, name) {
     name == unit
       and any Archive.unit(_, asked) returned some(present) {
@@ -131,7 +134,6 @@ pub fn move_out(history_path: Path, unit: Str, visit: Str, out_path: Path, edit 
     files.read,
     Archive.open_unsettled,
     write_out,
-    Archive.settle,
     Archive.save,
     Archive.remove_unit,
   ]
@@ -157,7 +159,6 @@ pub fn move_out(history_path: Path, unit: Str, visit: Str, out_path: Path, edit 
     if history.visits.is_empty() {
       archive.remove_unit(unit)
     } else {
-      archive.settle()
       archive.save(unit, present.index, history.pool, planned)
     }
   } catch e {
