@@ -1,13 +1,34 @@
-// These tests run the real `restore --move` on a simulated machine.
+// These tests run the real restore command, with and without --move, on a simulated machine.
 import file_details
 import gzip
 import io
 import server/scenarios { CommandResult, main_host, read_file, run_command, write_file }
-import ./machine { after_merging, failure, files_below, merge_files, on_machine, printed, snapshot }
+import ./machine {
+  add_visit, after_merging, failure, files_below, merge_files, on_machine, printed, snapshot,
+}
 import ./samples { a, b, c, lines }
 import ./timeline { Gap }
 
 fn exists(path: Path) -> Bool { main_host().run_function(() => io.exists(path)) }
+
+test "a visit is restored as it was, though its files have grown since" with scenarios {
+  on_machine(() => {
+    add_visit("v1", [a, "b 0\nb"])
+    write_file("in/u/v1/etc/unit.conf", "id=7")
+    add_visit("v2", [a, b, ""])
+    expect run_command("merge in h").exit_code == 0
+
+    expect run_command("restore h u v1 out") == CommandResult {}
+    expect files_below("out") == ["out/etc/unit.conf", "out/p.log", "out/p.log.1"]
+    expect read_file("out/p.log") == "b 0\nb" and read_file("out/p.log.1") == a
+    expect read_file("out/etc/unit.conf") == "id=7"
+
+    expect run_command("restore h u v2 out") == failure(2, "\"out\": it already exists")
+    expect run_command("restore h u v2 h/u/x") == failure(2, "\"h/u/x\": inside the history")
+    expect run_command("restore h u v3 x") == failure(2, "\"u/v3\": no such visit in the history")
+    expect run_command("restore h w v1 x") == failure(2, "\"w/v1\": no such visit in the history")
+  })
+}
 
 test "a misfiled visit is moved to its own unit, with all that it brought" with scenarios {
   files: List<(Text, Text)> = [
