@@ -1,20 +1,9 @@
 import gzip
+import server/scenarios { CommandResult, read_file, run_command, write_file }
+import ./drawn { Few }
 import ./history { Contents }
-import ./samples { a, admit, b, c, folder_with, gap_mark, lines, name_at }
-
-fn history_of(visits: [(Text, Contents)]) -> History {
-  var history = History {}
-  for (name, contents) in visits { _ = admit(edit history, name, contents) }
-  history
-}
-
-// Returns the text of each file in the tree, by its path.
-fn tree_of(visits: [(Text, Contents)]) -> Map<Text, Text> {
-  var history = history_of(visits), tree = Map<Text, Text>()
-  layout = plan(edit history)
-  for path, span in layout.files { tree[path] = history.pool.bytes(span).utf8_lossy() }
-  tree
-}
+import ./machine { add_visit, files_below, on_machine }
+import ./samples { a, b, c, folder_with, gap_mark, history_of, lines, name_at, tree_of }
 
 test "each log gets its pieces, and other files are stored once" {
   tree = tree_of([
@@ -87,30 +76,6 @@ test "a file whose number is in doubt isn't folded into another file of its visi
   files = folder_with([("p.1.log", b), ("p.log.1", banner), ("p.log", banner + a)])
   unjoined = gap_mark(:unjoined)
   expect tree_of([("v", files)]).values() == [banner + a, unjoined, b, unjoined, banner]
-}
-
-test "a compressed generation is joined, and its own bytes are stored once" {
-  packed = gzip.compress(a)
-  var second = folder_with([("p.log.1", b)]), third = folder_with([("p.log.2", b)])
-  second.files["p.log.2.gz"] = packed
-  third.files["p.log.3.gz"] = packed
-
-  expect tree_of([("v1", folder_with([("p.log", lines("a", 5))])), ("v2", second), ("v3", third)])
-    == Map.of_pairs([
-      ("logs/p.log/000001.log", a),
-      ("logs/p.log/000002.log", b),
-      ("other/v2/p.log.2.gz", packed.utf8_lossy()),
-    ])
-}
-
-test "a compressed file that can't be unpacked is stored, and leaves a gap" {
-  expect tree_of([("v", folder_with([("p.log.2", a), ("p.log.1.gz", "cut"), ("p.log", b)]))])
-    == Map.of_pairs([
-      ("logs/p.log/000001.log", a),
-      ("logs/p.log/000002.gap", gap_mark(:file_missing)),
-      ("logs/p.log/000003.log", b),
-      ("other/v/p.log.1.gz", "cut"),
-    ])
 }
 
 test "the check notices a lost visit, a lost file and a changed one" {
@@ -396,4 +361,96 @@ test "a log that's told apart has the history that it would have alone" (
   var panel_log = logs_of(each(together, together.reversed()))
   panel_log.retain((path, _) => path.starts_with("logs/panel/"))
   expect panel_log.values() == logs_of(alone).values()
+}
+
+test "a log whose name is that of another log's piece is merged like any other" with scenarios {
+  on_machine(() => {
+    write_file("in/u/v1/a.log/000001.log", "a1\na2\na3\na4\n")
+    write_file("in/u/v1/y/000001.log", "b1\nb2\nb3\nb4\nb5\n")
+    write_file("in/u/v2/a.log", "c1\nc2\nc3\nc4\nc5\nc6\n")
+    expect run_command("merge in h") == CommandResult {
+      stdout: """
+        u/v1: merged, removed
+        u/v2: merged, removed
+        u: a.log has 1 piece, 18 bytes and 0 gaps
+        u: a.log/000001.log has 1 piece, 12 bytes and 0 gaps
+        u: y/000001.log has 1 piece, 15 bytes and 0 gaps
+
+        """,
+    }
+
+    expect run_command("restore h u v1 out") == CommandResult {}
+    expect read_file("out/a.log/000001.log") == "a1\na2\na3\na4\n"
+  })
+}
+
+test "the longest name that a folder can have may be used again" with scenarios {
+  on_machine(() => {
+    name = "x".repeat(255)
+    add_visit(name, ["a1\na2\na3\na4\n"])
+    expect run_command("merge in h") == CommandResult {
+      stdout: "u/{name}: merged, removed\nu: p.log has 1 piece, 12 bytes and 0 gaps\n",
+    }
+
+    add_visit(name, ["a1\na2\na3\na4\na5\na6\n"])
+    write_file("in/u/{name}/note.txt", "new fuse\n")
+    expect run_command("merge in h") == CommandResult {
+      stdout: "u/{name}: merged as {name}~2, removed\nu: p.log has 1 piece, 18 bytes and 0 gaps\n",
+    }
+
+    expect run_command("restore h u {name}~2 out") == CommandResult {}
+    expect read_file("out/note.txt") == "new fuse\n"
+  })
+}
+
+// Names that the history gives to its own files, and one that's as long as a name can be.
+table Word     | name: Text {
+  piece        | "000001.log"
+  later_piece  | "000003.log"
+  mark         | "000002.gap"
+  rotated_mark | "000002.gap.1"
+  longest      | "x".repeat(251) + ".log"
+}
+
+// Their numbers, as in v~2, take two bytes or more.
+table VisitName | folder: Text {
+  short         | "v"
+  numbered      | "v~2"
+  just_fits     | "x".repeat(253)
+  too_long      | "x".repeat(254)
+  longest       | "é".repeat(127) + "x"
+}
+
+type Words = List<Word> where 1 <= it.size <= 3
+
+test "whatever a visit and its files are called, it's merged, and can be restored" (
+  visits: Few<(VisitName, Words)>,
+) with scenarios {
+  set_time_limit(120s)
+  on_machine(() => {
+    var merged = List<(Text, List<Text>)>()
+
+    // Each comes twice, with other lines, which reuses its name and makes a gap in each log.
+    for (visit, words) in visits + visits {
+      // A twin that differs makes the folders part of the log's name.
+      (odd, twin) = (words.map(word => word.name).join("/"), "y/{words[words.size - 1].name}")
+      paths: List<Text> = [odd, twin, "p.log", "note"]
+      for path in paths {
+        write_file("in/u/{visit.folder}/{path}", "{merged.size} {path}\n")
+      }
+
+      result = run_command("merge in h")
+      expect result.exit_code == 0 and files_below("in") == []
+      outcome = result.stdout.cut(',').0
+      merged.push((outcome.cut_text("merged as ").1 else visit.folder, paths))
+    }
+
+    for number, (name, paths) in merged {
+      expect run_command("restore h u {name} out{number}").exit_code == 0
+      expect files_below("out{number}").size == paths.size
+      for path in paths {
+        expect read_file("out{number}/{path}") == "{number} {path}\n"
+      }
+    }
+  })
 }

@@ -3,6 +3,7 @@ import file_details
 import gzip
 import io
 import server/scenarios { CommandResult, main_host, read_file, run_command, write_file }
+import ./drawn { DrawnFile, Few, copy_in }
 import ./machine {
   add_visit, after_merging, failure, files_below, merge_files, on_machine, printed, snapshot,
 }
@@ -227,5 +228,33 @@ test "if the disk fails once OUT is whole, the move says whether OUT may be the 
     expect late.stderr.starts_with("loghistory: u/v1 may now be only in out, so keep that: ")
     expect read_file("out/p.log") == a
     expect run_command("status h").stdout.starts_with("u/v2: 1 file\n")
+  })
+}
+
+test "a move leaves the history that the other visits would have made alone" (
+  earlier: Few<Few<DrawnFile>>,
+  misfiled: Few<DrawnFile>,
+  later: Few<Few<DrawnFile>>,
+) with scenarios {
+  set_time_limit(120s)
+  on_machine(() => {
+    // A test only sees a linked file under one of its names.
+    main_host().edit_disk((edit disk) => disk.supports_links = false)
+    moved = "v{earlier.size}"
+    for number, files in earlier + [misfiled] + later {
+      copy_in("in/u/v{number}", files)
+      if number != earlier.size { copy_in("rest/u/v{number}", files) }
+    }
+
+    for folder in ["in", "rest"] { copy_in("{folder}/w/{moved}", misfiled) }
+    original = snapshot("in/u/{moved}")
+    expect run_command("merge in h").exit_code == 0
+    alone = run_command("merge rest expected")
+    expect alone.exit_code == 0
+
+    logs = alone.stdout.cut_text("w/{moved}: ").0.lines().filter(line => not line.starts_with("u/"))
+    result = run_command("restore h u {moved} out --move")
+    expect result.exit_code == 0 and result.stdout.lines() == ["u/{moved}: moved out"] + logs
+    expect snapshot("out") == original and snapshot("h") == snapshot("expected")
   })
 }

@@ -1,6 +1,7 @@
 // Made-up logs for the tests, and the marks that they expect.
 import ./copies { LogCopy }
 import ./history { Admission, Contents, History }
+import ./layout
 import ./timeline { Gap }
 
 // Returns lines such as "a 0" and "a 1", which no other name gives.
@@ -44,6 +45,20 @@ pub fn folder_with(files: [(Str, Str)]) -> Contents {
 // Takes in a folder as a merge would, if it had a log.
 pub fn admit(edit history: History, folder_name: Str, contents: Contents) -> Admission {
   history.admit(folder_name, has_log: true, () => contents) else panic("it's said to have a log")
+}
+
+pub fn history_of(visits: [(Text, Contents)]) -> History {
+  var history = History {}
+  for (name, contents) in visits { _ = admit(edit history, name, contents) }
+  history
+}
+
+// Returns the text of each file in the tree that these visits make, by its path.
+pub fn tree_of(visits: [(Text, Contents)]) -> Map<Text, Text> {
+  var history = history_of(visits), tree = Map<Text, Text>()
+  planned = layout.plan(edit history)
+  for path, span in planned.files { tree[path] = history.pool.bytes(span).utf8_lossy() }
+  tree
 }
 
 pub fn visit_mark(visit: Str) -> Text { "--- VISIT: {visit} ---\n" }
