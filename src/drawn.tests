@@ -47,3 +47,11 @@ pub fn copy_in(folder: Str, files: [DrawnFile]) {
     write_file("{folder}/{file.path.name}{file.packer.suffix}", pack(text, file.packer))
   }
 }
+
+pub table Wording | text: Str {
+  nothing         | ""
+  short           | "1\n2"
+  enough          | "1\n2\n3\n4\n"
+  longer          | "1\n2\n3\n4\n5\n"
+  unrelated       | "a\nb\nc\nd\n"
+}

@@ -5,7 +5,7 @@ import server/scenarios { CommandResult, main_host, read_file, run_command, writ
 import ./drawn { DrawnFile, DrawnPath, Few, copy_in }
 import ./index { Index }
 import ./machine { add_visit, failure, files_below, on_machine, printed, snapshot, whole_log }
-import ./samples { a, admit, b, c, folder_with, visit_mark }
+import ./samples { a, admit, b, c, folder_with, gap_mark, tree_of, visit_mark }
 import ./timeline { Gap }
 
 test "a folder that's all or part of a recorded visit isn't recorded again" {
@@ -166,4 +166,10 @@ test "a visit that's restored under its name in status, whole or in part, is alr
       }
     }
   })
+}
+
+test "visits that were filed under one name go in the order that they arrived" {
+  (first, second) = each((a, b), (b, a))
+  tree = tree_of([("v", folder_with([("p.log", first)])), ("v", folder_with([("p.log", second)]))])
+  expect tree.values() == [first, gap_mark(:unjoined), second]
 }

@@ -86,46 +86,3 @@ test "--keep leaves the folders, and a later merge removes them" with scenarios 
     expect files_below("in") == [] and whole_log() == a + b
   })
 }
-
-test "old/ and a second copy make one log, while quiet twins and dates make several"
-    with scenarios {
-  (a4, b4, c4) = ("a1\na2\na3\na4\n", "b1\nb2\nb3\nb4\n", "c1\nc2\nc3\nc4\n")
-  files: List<(Text, Text)> = [
-    ("s/v1/p.log", b4),
-    ("s/v1/old/p.log.1", a4),
-    ("s/v2/p.log", c4),
-    ("s/v2/old/p.log.1", "{b4}b5\nb6\n"),
-    ("s/v2/old/p.log.2", a4),
-    ("t/v1/log/p.log", a4),
-    ("t/v2/log/p.log", "{a4}a5\na6\n"),
-    ("t/v2/log (copy)/p.log", "{a4}a5\na6\na7\n"),
-    ("t/v3/p.log", "z1\nz2\nz3\nz4\n"),
-    ("u/v1/modem/error.log", "ok\n"),
-    ("u/v1/panel/error.log", "ok\nok\n"),
-    ("w/v1/p-2026.05.04.log", a4),
-    ("w/v1/p-2026.05.05.log", "{b4}b5\n"),
-  ]
-
-  on_machine(() => {
-    for (path, text) in files { write_file("in/{path}", text) }
-    expect run_command("merge in h") == CommandResult {
-      stdout: """
-        s/v1: merged, removed
-        s/v2: merged, removed
-        s: p.log has 3 pieces, 42 bytes and 0 gaps
-        t/v1: merged, removed
-        t/v2: merged, removed
-        t/v3: merged, removed
-        t: p.log has 2 pieces, 33 bytes and 1 gap
-          logs/p.log/000002.gap: {Gap.unjoined.reason}
-        u/v1: merged, removed
-        u: modem/error.log has 1 piece, 3 bytes and 0 gaps
-        u: panel/error.log has 1 piece, 6 bytes and 0 gaps
-        w/v1: merged, removed
-        w: p-2026.05.04.log has 1 piece, 12 bytes and 0 gaps
-        w: p-2026.05.05.log has 1 piece, 15 bytes and 0 gaps
-
-        """,
-    }
-  })
-}

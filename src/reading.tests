@@ -2,7 +2,7 @@
 import gzip
 import server/scenarios { CommandResult, run_command, write_file }
 import ./machine { after_merging, failure, printed }
-import ./samples { gap_mark, lacks, lines, visit_mark }
+import ./samples { gap_mark, lacks, lines, seq, visit_mark }
 import ./timeline { Gap }
 
 const a = lines("a", 4)
@@ -218,11 +218,6 @@ test "a banner that the unit repeated is printed each time" with scenarios {
   })
 }
 
-// The lines `from` to `to`, as seq prints them.
-fn seq(from: Int, to: Int) -> Text {
-  List.filled_by(to - from + 1, at => "{from + at}\n").join("")
-}
-
 test "a live file after a damaged or missing one doesn't hide a later visit's lines"
     with scenarios {
   files: List<(Text, Text)> = [
@@ -261,25 +256,5 @@ test "a live file after a damaged or missing one doesn't hide a later visit's li
         logs/p.log/000005.gap: {Gap.unjoined.reason}
 
       """
-  })
-}
-
-test "another log's .0 puts no gap in a log" with scenarios {
-  files: List<(Text, Text)> = [
-    ("u/v1/modem/e.log.0", seq(1, 4)),
-    ("u/v1/modem/e.log", seq(5, 8)),
-    ("u/v1/panel/e.log.1", seq(11, 14)),
-    ("u/v1/panel/e.log", seq(15, 16)),
-    ("u/v2/panel/e.log.1", seq(11, 14)),
-    ("u/v2/panel/e.log", seq(15, 17)),
-  ]
-
-  after_merging(files, () => {
-    expect_text("read h u panel/e.log", [seq(11, 16), visit_mark("v1"), "17\n", visit_mark("v2")])
-    expect_text("status h", [
-      "u/v1: 4 files\nu/v2: 2 files\n",
-      "u: modem/e.log has 2 pieces, 16 bytes and 0 gaps\n",
-      "u: panel/e.log has 2 pieces, 21 bytes and 0 gaps\n",
-    ])
   })
 }

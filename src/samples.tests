@@ -11,6 +11,11 @@ pub fn lines(name: Str, count: Int) -> Text {
   text
 }
 
+// The lines `from` to `to`, as seq prints them.
+pub fn seq(from: Int, to: Int) -> Text {
+  List.filled_by(to - from + 1, at => "{from + at}\n").join("")
+}
+
 pub const a = lines("a", 9)
 pub const b = lines("b", 9)
 pub const c = lines("c", 9)
@@ -58,6 +63,13 @@ pub fn tree_of(visits: [(Text, Contents)]) -> Map<Text, Text> {
   var history = history_of(visits), tree = Map<Text, Text>()
   planned = layout.plan(edit history)
   for path, span in planned.files { tree[path] = history.pool.bytes(span).utf8_lossy() }
+  tree
+}
+
+// The same, with only the logs' files.
+pub fn logs_of(visits: [(Text, Contents)]) -> Map<Text, Text> {
+  var tree = tree_of(visits)
+  tree.retain((path, _) => path.starts_with("logs/"))
   tree
 }
 
