@@ -1,9 +1,88 @@
-// Draws visits that miss files and have spoiled ones, and checks the order of the pieces against
-// README.md's rule. The counts come from the generations that the files were drawn from.
 import random
+import server/scenarios { CommandResult, run_command }
 import ./history { Contents, History }
 import ./logs
-import ./samples { admit, lines, name_at }
+import ./machine { after_merging, printed }
+import ./samples { a, admit, b, c, d, gap_mark, lines, name_at, seq, timeline_of, visit_mark }
+import ./timeline { Gap }
+
+test "overlaps order the generations, whatever the visits are called" {
+  visits: List<List<Text>> = [[a, lines("b", 5)], [b, lines("c", 5)], [c, d]]
+  expect timeline_of(visits) == [a, b, c, d]
+  expect timeline_of(visits.reversed()) == [a, b, c, d]
+}
+
+test "stretches that don't overlap go by the visits' names, and each stays in one part" {
+  expect timeline_of([[a, b], [c, d]]) == [a, b, "unjoined", c, d]
+  expect timeline_of([[a, b], [d], [b, c]]) == [a, b, c, "unjoined", d]
+}
+
+test "last files after a skip stay together, where the first one's number puts them" {
+  expect timeline_of([[a, "-", "x\n", "-", "y\n"], [a, b], [b, c, d]])
+    == [a, b, "unjoined", "x\n", "file_missing", "y\n", "unjoined", c, d]
+  expect timeline_of([[a, "-", "-", "x\n"], [a, "-", "y\n"]])
+    == [a, "file_missing", "y\n", "unjoined", "x\n"]
+}
+
+// README.md gives this as a limit of `read --after`.
+test "a later visit's last files all come first, if they start sooner" {
+  expect timeline_of([[a, "-", "-", "x\n"], [a, "-", "y\n", "z\n", "w\n"]])
+    == [a, "file_missing", "y\n", "z\n", "w\n", "unjoined", "x\n"]
+}
+
+test "at the same count they go before a rotated file, and otherwise by the visits' names" {
+  skips: List<Text> = [a, "-", "x\n"]
+  expect timeline_of([[a, b, c, d], skips]) == [a, b, "unjoined", "x\n", "unjoined", c, d]
+  expect timeline_of([[a, b, c], skips]) == [a, b, c, "unjoined", "x\n"]
+  expect timeline_of([skips, [a, b, c]]) == [a, b, "unjoined", "x\n", "unjoined", c]
+  expect timeline_of([[a, b, c], skips, [a, b, c]]) == [a, b, "unjoined", "x\n", "unjoined", c]
+}
+
+test "a live file after a damaged or missing one doesn't hide a later visit's lines"
+    with scenarios {
+  files: List<(Text, Text)> = [
+    ("u/v1/p.log.2", seq(1, 4)),
+    ("u/v1/p.log.1.gz", "cut\n"),
+    ("u/v1/p.log", seq(9, 10)),
+    ("u/v2/p.log.3", seq(1, 4)),
+    ("u/v2/p.log.2", seq(5, 8)),
+    ("u/v2/p.log.1", seq(9, 12)),
+    ("u/v2/p.log", seq(13, 16)),
+    ("w/v1/p.log.2", seq(1, 4)),
+    ("w/v1/p.log", seq(9, 10)),
+    ("w/v2/p.log.2", seq(1, 4)),
+    ("w/v2/p.log.1", seq(5, 8)),
+    ("w/v2/p.log", seq(9, 11)),
+  ]
+
+  after_merging(files, () => {
+    unjoined = gap_mark(:unjoined)
+    until = seq(1, 8) + unjoined + seq(9, 10) + visit_mark("v1")
+    after = unjoined + seq(9, 16) + visit_mark("v2")
+    stderr = "u: v1/p.log.1.gz can't be unpacked, so its lines may be missing\n"
+    expect run_command("read h u p.log --after v1") == CommandResult { stdout: after, stderr }
+    expect run_command("read h u p.log") == CommandResult { stdout: until + after, stderr }
+    expect run_command("read h w p.log")
+      == printed(until + unjoined + seq(9, 11) + visit_mark("v2"))
+
+    expect run_command("status h").stdout == """
+      u/v1: 3 files
+      u/v2: 4 files
+      u: p.log has 5 pieces, 44 bytes and 2 gaps
+        logs/p.log/000003.gap: {Gap.unjoined.reason}
+        logs/p.log/000005.gap: {Gap.unjoined.reason}
+      {stderr}w/v1: 2 files
+      w/v2: 3 files
+      w: p.log has 4 pieces, 29 bytes and 2 gaps
+        logs/p.log/000003.gap: {Gap.unjoined.reason}
+        logs/p.log/000005.gap: {Gap.unjoined.reason}
+
+      """
+  })
+}
+
+// The rest of these tests draw visits that miss files and have spoiled ones, and check the order
+// against README.md's rule. The counts come from the generations that the files were drawn from.
 
 // A file of the visit v0, v1 and so on. If it's spoiled, no other file has its lines.
 data DrawnFile { visit: Int, age: Int, generation: Int, is_spoiled: Bool }

@@ -2,8 +2,7 @@
 import gzip
 import server/scenarios { CommandResult, run_command, write_file }
 import ./machine { after_merging, failure, printed }
-import ./samples { gap_mark, lacks, lines, seq, visit_mark }
-import ./timeline { Gap }
+import ./samples { gap_mark, lacks, lines, visit_mark }
 
 const a = lines("a", 4)
 const b = lines("b", 4)
@@ -215,46 +214,5 @@ test "a banner that the unit repeated is printed each time" with scenarios {
     ])
     expect run_command("read h y power.log")
       == failure(2, "\"y/power.log\": no such log; the unit has boot.log, p.log")
-  })
-}
-
-test "a live file after a damaged or missing one doesn't hide a later visit's lines"
-    with scenarios {
-  files: List<(Text, Text)> = [
-    ("u/v1/p.log.2", seq(1, 4)),
-    ("u/v1/p.log.1.gz", "cut\n"),
-    ("u/v1/p.log", seq(9, 10)),
-    ("u/v2/p.log.3", seq(1, 4)),
-    ("u/v2/p.log.2", seq(5, 8)),
-    ("u/v2/p.log.1", seq(9, 12)),
-    ("u/v2/p.log", seq(13, 16)),
-    ("w/v1/p.log.2", seq(1, 4)),
-    ("w/v1/p.log", seq(9, 10)),
-    ("w/v2/p.log.2", seq(1, 4)),
-    ("w/v2/p.log.1", seq(5, 8)),
-    ("w/v2/p.log", seq(9, 11)),
-  ]
-
-  after_merging(files, () => {
-    until = seq(1, 8) + unjoined + seq(9, 10) + visit_mark("v1")
-    after = unjoined + seq(9, 16) + visit_mark("v2")
-    stderr = "u: v1/p.log.1.gz can't be unpacked, so its lines may be missing\n"
-    expect run_command("read h u p.log --after v1") == CommandResult { stdout: after, stderr }
-    expect run_command("read h u p.log") == CommandResult { stdout: until + after, stderr }
-    expect_text("read h w p.log", [until, unjoined, seq(9, 11), visit_mark("v2")])
-
-    expect run_command("status h").stdout == """
-      u/v1: 3 files
-      u/v2: 4 files
-      u: p.log has 5 pieces, 44 bytes and 2 gaps
-        logs/p.log/000003.gap: {Gap.unjoined.reason}
-        logs/p.log/000005.gap: {Gap.unjoined.reason}
-      {stderr}w/v1: 2 files
-      w/v2: 3 files
-      w: p.log has 4 pieces, 29 bytes and 2 gaps
-        logs/p.log/000003.gap: {Gap.unjoined.reason}
-        logs/p.log/000005.gap: {Gap.unjoined.reason}
-
-      """
   })
 }

@@ -40,6 +40,18 @@ pub fn copies_of(visits: [List<Text>]) -> List<LogCopy> {
   all
 }
 
+// Returns the pieces' texts, with the name of each gap between them.
+pub fn timeline_of(visits: [List<Text>]) -> List<Text> {
+  all = copies_of(visits)
+  var parts = List<Text>()
+  for piece in timeline.arrange(all) {
+    if piece.gap_before is some(gap) { parts.push(gap.name) }
+    parts.push(piece.longest.text.utf8_lossy())
+  }
+
+  parts
+}
+
 // Returns a folder with these files, each a path and its text.
 pub fn folder_with(files: [(Str, Str)]) -> Contents {
   var contents = Contents {}

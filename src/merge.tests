@@ -1,4 +1,4 @@
-// These tests run the real main on a simulated machine.
+// These tests run the real merge command on a simulated machine.
 import server/scenarios { CommandResult, read_file, run_command, write_file }
 import ./machine { add_visit, failure, files_below, on_machine, whole_log }
 import ./samples { a, b, c, d, gap_mark, lines }
