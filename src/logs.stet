@@ -200,7 +200,9 @@ pub fn Log.file_of(self, found: LogCopy) -> read LogFile { @files[(found.series,
 
 // Returns the log's history, oldest piece first. Each copy's `visit` is a position in the history.
 pub fn Log.pieces(self, pool: Pool) -> List<Piece> {
+  // So all that's proved of `arrange` holds of what's saved and read.
   claim result == timeline.arrange(copies_in(pool, @files))
+
   claim every piece in result {
     every member in piece.members { piece.longest.text.starts_with(member.text) }
   }

@@ -1,10 +1,10 @@
 // Helpers for the tests that run the real main on a simulated machine. Visits are filed in in/,
 // and merged into h/.
 import io
-import system
 import server/scenarios {
   CommandResult, main_host, read_file, read_file_bytes, run_command, write_file,
 }
+import system
 import ./main
 import ./samples { name_at }
 

@@ -1,3 +1,4 @@
+// No merge takes a history for visits, or puts one history inside another.
 import gzip
 import system
 import server/scenarios { CommandResult, main_host, read_file, run_command, write_file }

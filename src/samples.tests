@@ -1,4 +1,4 @@
-// Made-up logs for the tests, and the marks that they expect.
+// Made-up logs and visits for the tests, what the program makes of them, and the marks to expect.
 import ./copies { LogCopy }
 import ./history { Admission, Contents, History }
 import ./layout

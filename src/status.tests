@@ -1,3 +1,4 @@
+// These tests run the real status command on a simulated machine.
 import file_details
 import system
 import server/scenarios { CommandResult, main_host, run_command, write_file }
