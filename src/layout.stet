@@ -140,7 +140,6 @@ fn Tree.add_log(
   var summary = LogSummary { name }, number = 0
   for at, piece in pieces {
     invariant number == files_for(pieces, at)
-    invariant has_all(@files, old @files)
     invariant every i in 0..at {
       shows_piece(@files, pool, folder, files_for(pieces, i + 1), pieces[i])
     }

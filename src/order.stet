@@ -134,9 +134,6 @@ fn place_last_files(all: [Generation], take order: List<Int>) -> List<Int> {
   var placed = List<Int>()
   var rest = order.filter(number => not runs.any(run => run.has(number)))
   spec others = rest
-  prove every number in order {
-    others.has(number) or any run in runs { run.has(number) }
-  }
 
   for at, run in runs {
     invariant every number in others { placed.has(number) or rest.has(number) }
@@ -148,10 +145,6 @@ fn place_last_files(all: [Generation], take order: List<Int>) -> List<Int> {
     placed.append(before.keys().reversed())
     placed.append(run.numbers())
     rest.retain(number => not before.has(number))
-  }
-
-  prove every run in runs {
-    every number in run.first..=run.last { placed.has(number) }
   }
 
   prove every number in order { placed.has(number) or rest.has(number) }

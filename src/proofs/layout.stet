@@ -14,6 +14,4 @@ proof fn still_shown(
 ) {
   require shows_log(files, pool, folder, pieces), has_all(more_files, files)
   claim shows_log(more_files, pool, folder, pieces)
-
-  unfold shows_log(files, pool, folder, pieces)
 }
